@@ -1,0 +1,3 @@
+# Dough Oven Planner
+
+An HTTP service where bakers reserve proofing racks and oven decks for their batches of dough.

@@ -1,0 +1,37 @@
+// Who is asking, and what they may do. Everyone in the kitchen may read everything.
+import settings
+import server/auth
+import server/config
+import server/http
+
+pub const baker_role = 0
+pub const lead_role = 1
+
+pub fn is_lead(role: Int) -> Bool { role >= lead_role }
+
+// Everyone who may sign in. A caller's id is the name that's listed beside their token.
+pub type Roster { leads: config.Tokens, bakers: config.Tokens }
+
+pub fn read_roster() -> Roster {
+  leads = config.tokens_from_env("LEAD_TOKENS")
+  bakers = if settings.has("BAKER_TOKENS") {
+    config.tokens_from_env("BAKER_TOKENS")
+  } else {
+    config.empty_tokens()
+  }
+
+  // A baker who held a lead's token would make decisions under that lead's name.
+  if bakers.overlaps(leads) {
+    fail settings.invalid("BAKER_TOKENS", "has a token that LEAD_TOKENS has too")
+  }
+
+  Roster { leads, bakers }
+}
+
+pub fn Roster.sign_in(self, request: http.SignInRequest) -> auth.SignIn<Text> {
+  if auth.verify_token(request.bearer(), @leads) is some(proof) {
+    return auth.by_proof(proof, lead_role)
+  }
+
+  auth.by_proof(auth.verify_token(request.bearer(), @bakers), baker_role)
+}

@@ -1,0 +1,15 @@
+// What the leads set up.
+
+// The name of a rack, a deck or a recipe. It has just one spelling, and needs no escaping in a URL.
+pub type Name = Text where is_name(it), "must be 1 to 64 of a-z, 0-9, - and _"
+
+fn is_name(text: Str) -> Bool {
+  1 <= text.size <= 64 and text.bytes.all(byte => byte is 'a'..='z' | '0'..='9' | '-' | '_')
+}
+
+// A length of time of up to a year.
+pub type Minutes = Int where 0 <= it <= 525_600
+
+// How long a recipe's dough has to rise, and how long it may.
+pub data Recipe { min_proof: Minutes, max_proof: Minutes }
+  where min_proof <= max_proof and max_proof > 0
