@@ -13,3 +13,12 @@ pub type Minutes = Int where 0 <= it <= 525_600
 // How long a recipe's dough has to rise, and how long it may.
 pub data Recipe { min_proof: Minutes, max_proof: Minutes }
   where min_proof <= max_proof and max_proof > 0
+
+// Dough proofs on a rack, and bakes on a deck. Either is called a station.
+pub type Kind = rack | deck
+
+// How many trays a station holds. One that's out of service holds none.
+pub type Capacity = Int where 0 <= it <= 100_000
+
+// The key of a station's rows. A rack and a deck may have the same name.
+pub fn station_key(kind: Kind, name: Str) -> (Text, Text) { (kind.name, name) }

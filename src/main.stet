@@ -9,9 +9,11 @@ import server/saved_state
 import ./access
 import ./recipe_routes
 import ./state { database }
+import ./station_routes
 
 fn add_routes(edit router: http.Router<Text>) {
   recipe_routes.add_routes(edit router)
+  station_routes.add_routes(edit router)
   router.health("/healthz", () => true)
 }
 

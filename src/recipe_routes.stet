@@ -1,12 +1,16 @@
 // The routes for recipes and their proofing limits.
 import error
 import json { Json }
-import server/http { Request, Response, Staff }
+import server/http { Request, Response, SignedIn, Staff }
 import server/verbs { Verbs }
-import ./kitchen { Minutes, Name, Recipe }
+import ./api { Listing, Paging }
+import ./kitchen { Minutes, Recipe }
 import ./state { database }
 
-pub fn add_routes(edit router: http.Router<Text>) { router.write("PUT /recipes/:name", set) }
+pub fn add_routes(edit router: http.Router<Text>) {
+  router.read("GET /recipes", list)
+  router.write("PUT /recipes/:name", set)
+}
 
 data Limits is Json { min_proof_minutes: Minutes, max_proof_minutes: Minutes }
 data RecipeView is Json { name: Text, min_proof_minutes: Int, max_proof_minutes: Int }
@@ -15,8 +19,14 @@ fn view(name: Str, recipe: Recipe) -> RecipeView {
   RecipeView { name, min_proof_minutes: recipe.min_proof, max_proof_minutes: recipe.max_proof }
 }
 
+fn list(_: SignedIn<Text>, request: Request, paging: Paging) -> Listing<RecipeView> {
+  database.read(request, state => {
+    api.listing(state.recipes.all().page(paging.from, paging.limit, (name, row) => view(name, row)))
+  })
+}
+
 fn set(lead: Staff<Text>, request: Request, name: Str, limits: Limits) -> Response {
-  valid_name = error.check_field("name", Name.of(name), "must be 1 to 64 of a-z, 0-9, - and _")
+  valid_name = api.valid_name(name)
   (min_proof, max_proof) = (limits.min_proof_minutes, limits.max_proof_minutes)
   error.check(
     min_proof <= max_proof and max_proof > 0,

@@ -1,4 +1,5 @@
 // Helpers for the tests that run the real server on a simulated network, disk and clock.
+import json
 import server/scenarios { TestClient, as_user }
 
 // Lea and Max are leads, and Ann and Bo are bakers.
@@ -14,3 +15,5 @@ pub fn person(name: Str) -> TestClient {
 pub fn limits(min_minutes: Int, max_minutes: Int) -> Text {
   "\{\"min_proof_minutes\":{min_minutes},\"max_proof_minutes\":{max_minutes}}"
 }
+
+pub fn capacity(trays: Int) -> Text { json.object().put("capacity", trays).finish() }

@@ -17,3 +17,10 @@ test "only a lead sets a recipe's limits" {
   expect broken_rule(State {}, "ann", state => state.recipes.put("rye", rye))
     == "only a lead sets a recipe's limits"
 }
+
+test "only a lead sets a capacity" {
+  key = kitchen.station_key(:rack, "r")
+  expect broken_rule(State {}, "lea", state => state.capacities.put(key, 4)) is none
+  expect broken_rule(State {}, "ann", state => state.capacities.put(key, 4))
+    == "only a lead sets a capacity"
+}
