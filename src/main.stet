@@ -7,6 +7,7 @@ import server/config
 import server/http
 import server/saved_state
 import ./access
+import ./batch_routes
 import ./recipe_routes
 import ./state { database }
 import ./station_routes
@@ -14,6 +15,7 @@ import ./station_routes
 fn add_routes(edit router: http.Router<Text>) {
   recipe_routes.add_routes(edit router)
   station_routes.add_routes(edit router)
+  batch_routes.add_routes(edit router)
   router.health("/healthz", () => true)
 }
 
@@ -25,7 +27,7 @@ fn main() {
   http_config = http.Config {
     max_body: 65_536,
     staff_role: access.lead_role,
-    logged_params: ["name"],
+    logged_params: ["name", "id"],
   }
 
   // Check the settings first, since opening the data may upgrade it, and that can't be undone.

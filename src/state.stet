@@ -2,21 +2,64 @@
 import server/saved_state { Tx }
 import server/store
 import ./access
-import ./kitchen { Capacity, Recipe }
+import ./batch { Batch }
+import ./kitchen { Capacity, Kind, Recipe, station_key }
+import ./schedule { Hold, Peak }
+
+// A booking is only stored in its batch. A station's schedule is found through this index.
+pub data BatchIndexes { station: store.Index<(Text, Text)> }
+
+pub BatchIndexes is store.Indexes<Text, Batch> {
+  fn add_keys(edit self, _id: Text, row: Batch) {
+    if row.booking(:rack) is some(booking) { @station.add(station_key(:rack, booking.station)) }
+    if row.booking(:deck) is some(booking) { @station.add(station_key(:deck, booking.station)) }
+  }
+}
 
 pub type State {
   pub recipes: store.Table<Text, Recipe> = store.Table(),
   pub capacities: store.Table<(Text, Text), Capacity> = store.Table(),  // by `station_key`
+  pub batches: store.Table<Text, Batch, store.InMemory, BatchIndexes> = store.Table(),
 }
 
 pub State is store.Tables
 
 pub const database = saved_state.Database<State>.new()
 
+fn State.holds(self, kind: Kind, name: Str) -> List<Hold> {
+  var holds = List<Hold>()
+  for row in @batches.all_with_key(it => it.station, station_key(kind, name)) {
+    holder = row.value()
+    booking = holder.booking(kind) else panic("the index only has batches that hold a booking")
+    holds.push(Hold { window: booking.window, trays: holder.trays })
+  }
+
+  holds
+}
+
+// A station's fullest moment that's at or after `from`, and before `until` if there is one.
+pub fn State.peak(self, kind: Kind, name: Str, from: Moment, until: Moment?) -> Peak {
+  require schedule.is_before(from, until)
+
+  schedule.peak(@holds(kind, name), from, until)
+}
+
+// Whether a batch's booking is one that it already held, or else is within its station's capacity.
+fn State.has_room(self, was: Batch?, saved: Batch, kind: Kind) -> Bool {
+  booking = saved.booking(kind) else return true
+  if was is some(earlier) and earlier.booking(kind) == booking and earlier.trays == saved.trays {
+    return true
+  }
+
+  capacity = @capacities.get(station_key(kind, booking.station)) else return false
+  @peak(kind, booking.station, booking.window.start, booking.window.end).trays <= capacity
+}
+
 pub State is saved_state.Stored {
   // This runs after every change, whichever route made it. If a rule is broken, nothing is saved.
   fn rules(before: State, after: State, edit tx: Tx) {
-    State { recipes, capacities } = after  // A new table won't compile until it's listed here.
+    // A new table won't compile until it's listed here.
+    State { recipes, capacities, batches } = after
     is_lead = access.is_lead(tx.role)
 
     leads_set_recipes = recipes.all_changes(before.recipes, (_, _, _) => is_lead)
@@ -24,5 +67,19 @@ pub State is saved_state.Stored {
 
     leads_set_capacities = capacities.all_changes(before.capacities, (_, _, _) => is_lead)
     tx.guard_rule("only a lead sets a capacity", leads_set_capacities)
+
+    bookings_fit = batches.all_changes(before.batches, (_, was, saved) => {
+      saved is some(row) and after.has_room(was, row, :rack) and after.has_room(was, row, :deck)
+    })
+
+    tx.guard_rule("a batch is kept, and its new bookings fit their stations", bookings_fit)
+
+    capacities_fit = capacities.all_changes(before.capacities, ((kind_name, name), _, saved) => {
+      saved is some(capacity)
+        and Kind.from_name(kind_name) is some(kind)
+        and after.peak(kind, name, tx.now, none).trays <= capacity
+    })
+
+    tx.guard_rule("a station is kept, with room for what's booked from now on", capacities_fit)
   }
 }

@@ -24,3 +24,39 @@ test "only a lead sets a capacity" {
   expect broken_rule(State {}, "ann", state => state.capacities.put(key, 4))
     == "only a lead sets a capacity"
 }
+
+// Ann's batch, which is on rack r for the first hour and on deck d for the second.
+fn dough(trays: schedule.Trays) -> Batch {
+  (start, middle, end) = (Moment.epoch(), Moment.epoch() + 1h, Moment.epoch() + 2h)
+  plan = batch.Plan {
+    rack: batch.Booking { station: "r", window: schedule.Window { start, end: middle } },
+    deck: batch.Booking { station: "d", window: schedule.Window { start: middle, end } },
+  }
+
+  Batch { baker: "ann", recipe: "rye", trays, plan }
+}
+
+// The rack holds 10 trays and the deck holds 6, of which batch "a" has 4.
+fn busy_kitchen() -> State {
+  var state = State {}
+  state.capacities.put(station_key(:rack, "r"), 10)
+  state.capacities.put(station_key(:deck, "d"), 6)
+  state.batches.put("a", dough(4))
+  state
+}
+
+test "no change overbooks a station, or removes a batch" {
+  rule = "a batch is kept, and its new bookings fit their stations"
+  expect broken_rule(busy_kitchen(), "ann", state => state.batches.put("b", dough(2))) is none
+  expect broken_rule(busy_kitchen(), "ann", state => state.batches.put("b", dough(3))) == rule
+  expect broken_rule(busy_kitchen(), "ann", state => state.batches.put("a", dough(7))) == rule
+  expect broken_rule(busy_kitchen(), "ann", state => state.batches.remove("a")) == rule
+}
+
+test "no change takes away room that's booked" {
+  rule = "a station is kept, with room for what's booked from now on"
+  key = station_key(:deck, "d")
+  expect broken_rule(busy_kitchen(), "lea", state => state.capacities.put(key, 4)) is none
+  expect broken_rule(busy_kitchen(), "lea", state => state.capacities.put(key, 3)) == rule
+  expect broken_rule(busy_kitchen(), "lea", state => state.capacities.remove(key)) == rule
+}

@@ -3,7 +3,8 @@ import json { Json }
 import server/http { Request, Response, SignedIn, Staff }
 import server/verbs { Verbs }
 import ./api { Listing, Paging }
-import ./kitchen { Capacity, Kind, station_key }
+import ./kitchen { Capacity, Kind }
+import ./planner
 import ./state { database }
 
 pub fn add_routes(edit router: http.Router<Text>) {
@@ -43,8 +44,8 @@ fn set_deck(lead: Staff<Text>, request: Request, name: Str, setting: Setting) ->
 
 fn set(lead: Staff<Text>, request: Request, kind: Kind, name: Str, capacity: Capacity) -> Response {
   valid_name = api.valid_name(name)
-  database.write(request, lead, (state, _) => {
-    state.capacities.put(station_key(kind, valid_name), capacity)
+  database.write(request, lead, (state, tx) => {
+    planner.set_capacity(edit state, tx.now, kind, valid_name, capacity)
     http.json_of(200, StationView { name, capacity })
   })
 }

@@ -1,0 +1,80 @@
+// Scenes about booking a batch, and what happens to it afterward.
+import tasks
+import server/scenarios { move_clock }
+import ./main
+import ./scene { book, capacity, outcome, person, plan }
+
+with scenarios
+
+fn in_kitchen(scenario: fn()) {
+  scenarios.run(main.main, settings: scene.tokens, () => {
+    scene.set_up_kitchen()
+    scenario()
+  })
+}
+
+test "a baker books a rack and a deck, and everyone can see it" {
+  in_kitchen(() => {
+    booked = book(person("ann"), 4, plan((0, 60), (60, 90)))
+    expect booked.status() == 201
+    seen = person("bo").get("/batches/{booked.text_at("id")}")
+    expect seen.text_at("baker") == "ann" and seen.int_at("trays") == 4
+    expect seen.json_at("plan") == plan((0, 60), (60, 90))
+    expect person("bo").get("/batches/nothing").status() == 404
+  })
+}
+
+test "a batch that's refused one stage doesn't keep the other" {
+  in_kitchen(() => {
+    ann = person("ann")
+    expect outcome(book(ann, 6, plan((0, 60), (60, 90)))) == "201"
+    expect outcome(book(ann, 4, plan((0, 60), (89, 120)))) == "409 deck_full"
+    expect outcome(book(ann, 5, plan((59, 90), (90, 120)))) == "409 rack_full"
+    expect outcome(book(ann, 4, plan((0, 60), (90, 120)))) == "201"
+  })
+}
+
+test "a plan has to make sense, and keep to its recipe's limits" {
+  in_kitchen(() => {
+    for (sent, expected) in [
+      (plan((0, 30), (30, 31)), "201"),
+      (plan((-4, 60), (86, 120)), "201"),
+      (plan((-6, 60), (60, 90)), "400 in_the_past"),
+      (plan((0, 60), (59, 90)), "400 out_of_order"),
+      (plan((0, 60), (60, 60)), "400 out_of_order"),
+      (plan((0, 29), (60, 90)), "409 proof_too_short"),
+      (plan((0, 60), (91, 120)), "409 would_overproof"),
+      (plan((0, 60), (60, 90), rack: "d1"), "400 no_rack"),
+      (plan((0, 60), (60, 90), deck: "r1"), "400 no_deck"),
+    ] {
+      expect outcome(book(person("ann"), 1, sent)) == expected
+    }
+
+    expect outcome(book(person("ann"), 1, plan((0, 60), (60, 90)), "spelt")) == "400 no_recipe"
+    expect book(person("ann"), 0, plan((0, 60), (60, 90))).status() == 400
+  })
+}
+
+test "a capacity can't go below what's booked, until that time has passed" {
+  in_kitchen(() => {
+    lea = person("lea")
+    _ = book(person("ann"), 4, plan((0, 60), (60, 90)))
+    expect outcome(lea.put("/decks/d1", capacity(3))) == "409 already_booked"
+    expect outcome(lea.put("/decks/d1", capacity(4))) == "200"
+    move_clock(90m)
+    expect outcome(lea.put("/decks/d1", capacity(0))) == "200"
+  })
+}
+
+test "when two bakers and a lead all want the same room at once, only one gets it" {
+  in_kitchen(() => {
+    statuses = simulate(only: [], () => tasks.map_index(3, i => match i {
+      0 => book(person("ann"), 4, plan((0, 60), (60, 90))).status()
+      1 => book(person("bo"), 4, plan((0, 60), (75, 105), rack: "r2")).status()
+      else => person("lea").put("/decks/d1", capacity(3)).status()
+    }))
+
+    expect statuses.count(status => status == 409) == 2
+    expect statuses.count(status => status < 300) == 1
+  })
+}

@@ -1,0 +1,60 @@
+// The changes that people make to the State. Each is made inside one of the store's changes, which
+// run one at a time, and which save nothing if they fail.
+import error
+import server/saved_state { Tx }
+import ./batch { Batch, Plan }
+import ./kitchen { Capacity, Kind, Name, Recipe, station_key }
+import ./schedule { Trays }
+import ./state { State }
+
+// This keeps the search for a station's fullest moment quick.
+const max_open_bookings = 5_000
+
+pub fn set_capacity(edit state: State, now: Moment, kind: Kind, name: Name, capacity: Capacity) {
+  fullest = state.peak(kind, name, now, none)
+  if fullest.trays > capacity {
+    fail error.conflict(
+      "{fullest.trays} trays are booked at {fullest.at}, so move some of them first",
+      code: "already_booked",
+    )
+  }
+
+  state.capacities.put(station_key(kind, name), capacity)
+}
+
+// Books both stages of a new batch, and returns its id.
+pub fn add_batch(edit state: State, edit tx: Tx, recipe: Name, trays: Trays, plan: Plan) -> Text {
+  batch.check_new_plan(plan, find_recipe(state, recipe), tx.now)
+  id = tx.new_id()
+  added = Batch { baker: tx.user_id, recipe, trays, plan }
+  state.batches.insert(id, added)
+  check_room(state, added, :rack)
+  check_room(state, added, :deck)
+  id
+}
+
+fn find_recipe(state: State, name: Str) -> Recipe {
+  state.recipes.get(name) else fail error.bad_request("there's no such recipe", code: "no_recipe")
+}
+
+// Fails if there's no room for a booking of this batch, which `state` already counts.
+fn check_room(state: State, saved: Batch, kind: Kind) {
+  booking = saved.booking(kind) else return
+  key = station_key(kind, booking.station)
+  capacity = state.capacities.get(key)
+    else fail error.bad_request("there's no such {kind}", code: "no_{kind}")
+  if state.batches.count_by(it => it.station, key) > max_open_bookings {
+    fail error.conflict(
+      "a {kind} can have at most {max_open_bookings} open bookings",
+      code: "too_many_bookings",
+    )
+  }
+
+  fullest = state.peak(kind, booking.station, booking.window.start, booking.window.end)
+  if fullest.trays > capacity {
+    fail error.conflict(
+      "the {kind} holds {capacity} trays, and this would put {fullest.trays} on it at {fullest.at}",
+      code: "{kind}_full",
+    )
+  }
+}
