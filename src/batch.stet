@@ -20,6 +20,11 @@ pub data Batch { baker: Text, recipe: Name, trays: Trays, plan: Plan }
 // The booking that the batch holds on this kind of station, if it still needs one.
 pub fn Batch.booking(self, kind: Kind) -> Booking? { @plan.booking(kind) }
 
+pub type Event = booked(Plan)
+
+// A line of a batch's history. `at` is when the service was told.
+pub data Entry { by: Text, at: Moment, event: Event }
+
 // A booking may start this long ago, so that "now" on a baker's clock isn't refused.
 const grace = 5m
 

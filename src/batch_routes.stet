@@ -3,15 +3,18 @@ import error
 import json { Json }
 import server/http { Created, Reply, Request, Response, SignedIn }
 import server/verbs { Verbs }
+import ./api { Listing, PageSize, Paging }
 import ./kitchen { Name }
 import ./planner
 import ./schedule { Trays }
 import ./state { database, State }
-import ./views { BatchView, PlanView }
+import ./views { BatchView, EntryView, PlanView }
 
 pub fn add_routes(edit router: http.Router<Text>) {
   router.write("POST /batches", add)
+  router.read("GET /batches", list)
   router.read("GET /batches/:id", show)
+  router.read("GET /batches/:id/history", show_history)
 }
 
 fn view(state: State, id: Str) -> BatchView {
@@ -30,4 +33,31 @@ fn add(caller: SignedIn<Text>, request: Request, new: NewBatch) -> Response {
 
 fn show(_: SignedIn<Text>, request: Request, id: Str) -> BatchView {
   database.read(request, state => view(state, id))
+}
+
+data Search is http.Query { baker: Text?, from: Text = "", limit: PageSize = 50 }
+
+// The newest batch comes first.
+fn list(_: SignedIn<Text>, request: Request, search: Search) -> Listing<BatchView> {
+  Search { baker, from, limit } = search
+  database.read(request, state => api.listing(match baker {
+    some(name) => state.batches
+      .all_with_key(it => it.baker, name)
+      .reversed()
+      .page(from, limit, (id, row) => views.show_batch(id, row))
+    none => state.batches.all().reversed().page(from, limit, (id, row) => views.show_batch(id, row))
+  }))
+}
+
+fn show_history(
+  _: SignedIn<Text>,
+  request: Request,
+  id: Str,
+  paging: Paging,
+) -> Listing<EntryView> {
+  database.read(request, state => {
+    if not state.batches.has(id) { fail error.not_found() }
+    entries = state.history.all().under(id)
+    api.listing(entries.page(paging.from, paging.limit, (_, entry) => views.show_entry(entry)))
+  })
 }

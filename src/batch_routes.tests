@@ -2,7 +2,7 @@
 import tasks
 import server/scenarios { move_clock }
 import ./main
-import ./scene { book, capacity, outcome, person, plan }
+import ./scene { at, book, capacity, outcome, person, plan }
 
 with scenarios
 
@@ -76,5 +76,32 @@ test "when two bakers and a lead all want the same room at once, only one gets i
 
     expect statuses.count(status => status == 409) == 2
     expect statuses.count(status => status < 300) == 1
+  })
+}
+
+test "batches are listed newest first, and on their stations in order of time" {
+  in_kitchen(() => {
+    (ann, bo) = (person("ann"), person("bo"))
+    later = book(ann, 4, plan((60, 120), (120, 150))).text_at("id")
+    sooner = book(bo, 2, plan((0, 60), (60, 90), deck: "d2")).text_at("id")
+    expect ann.get("/batches").text_at("items.0.id") == sooner
+    hers = bo.get("/batches?baker=ann")
+    expect hers.int_at("items.size") == 1 and hers.text_at("items.0.id") == later
+
+    rack = ann.get("/racks/r1")
+    expect rack.text_at("bookings.0.batch") == sooner and rack.text_at("bookings.1.batch") == later
+    deck = ann.get("/decks/d2")
+    expect deck.int_at("bookings.size") == 1 and deck.text_at("bookings.0.start") == at(60)
+    expect ann.get("/decks/r1").status() == 404
+  })
+}
+
+test "a batch's history begins with its booking" {
+  in_kitchen(() => {
+    id = book(person("ann"), 4, plan((0, 60), (60, 90))).text_at("id")
+    history = person("bo").get("/batches/{id}/history")
+    expect history.text_at("items.0.event") == "booked" and history.text_at("items.0.by") == "ann"
+    expect history.json_at("items.0.plan") == plan((0, 60), (60, 90))
+    expect person("bo").get("/batches/nothing/history").status() == 404
   })
 }

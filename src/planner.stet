@@ -2,7 +2,7 @@
 // run one at a time, and which save nothing if they fail.
 import error
 import server/saved_state { Tx }
-import ./batch { Batch, Plan }
+import ./batch { Batch, Entry, Event, Plan }
 import ./kitchen { Capacity, Kind, Name, Recipe, station_key }
 import ./schedule { Trays }
 import ./state { State }
@@ -30,7 +30,13 @@ pub fn add_batch(edit state: State, edit tx: Tx, recipe: Name, trays: Trays, pla
   state.batches.insert(id, added)
   check_room(state, added, :rack)
   check_room(state, added, :deck)
+  add_to_history(edit state, tx, id, :booked(plan))
   id
+}
+
+fn add_to_history(edit state: State, tx: Tx, id: Str, take event: Event) {
+  number = state.history.count_under(id)
+  state.history.insert((id, number), Entry { by: tx.user_id, at: tx.now, event })
 }
 
 fn find_recipe(state: State, name: Str) -> Recipe {

@@ -2,15 +2,16 @@
 import server/saved_state { Tx }
 import server/store
 import ./access
-import ./batch { Batch }
+import ./batch { Batch, Entry }
 import ./kitchen { Capacity, Kind, Recipe, station_key }
 import ./schedule { Hold, Peak }
 
-// A booking is only stored in its batch. A station's schedule is found through this index.
-pub data BatchIndexes { station: store.Index<(Text, Text)> }
+// A booking is only stored in its batch, so a station's schedule is found through `station`.
+pub data BatchIndexes { station: store.Index<(Text, Text)>, baker: store.Index<Text> }
 
 pub BatchIndexes is store.Indexes<Text, Batch> {
   fn add_keys(edit self, _id: Text, row: Batch) {
+    @baker.add(row.baker)
     if row.booking(:rack) is some(booking) { @station.add(station_key(:rack, booking.station)) }
     if row.booking(:deck) is some(booking) { @station.add(station_key(:deck, booking.station)) }
   }
@@ -20,6 +21,7 @@ pub type State {
   pub recipes: store.Table<Text, Recipe> = store.Table(),
   pub capacities: store.Table<(Text, Text), Capacity> = store.Table(),  // by `station_key`
   pub batches: store.Table<Text, Batch, store.InMemory, BatchIndexes> = store.Table(),
+  pub history: store.Table<(Text, Int), Entry> = store.Table(),  // by batch, and numbered from 0
 }
 
 pub State is store.Tables
@@ -59,7 +61,7 @@ pub State is saved_state.Stored {
   // This runs after every change, whichever route made it. If a rule is broken, nothing is saved.
   fn rules(before: State, after: State, edit tx: Tx) {
     // A new table won't compile until it's listed here.
-    State { recipes, capacities, batches } = after
+    State { recipes, capacities, batches, history } = after
     is_lead = access.is_lead(tx.role)
 
     leads_set_recipes = recipes.all_changes(before.recipes, (_, _, _) => is_lead)
@@ -81,5 +83,17 @@ pub State is saved_state.Stored {
     })
 
     tx.guard_rule("a station is kept, with room for what's booked from now on", capacities_fit)
+
+    is_recorded = batches.all_changes(before.batches, (id, _, _) => {
+      history.count_under(id) > before.history.count_under(id)
+    })
+
+    tx.guard_rule("each change to a batch is in its history", is_recorded)
+
+    only_grows = history.all_changes(before.history, (_, was, saved) => {
+      was is none and saved is some(entry) and entry.by == tx.user_id and entry.at == tx.now
+    })
+
+    tx.guard_rule("history is only added to, with the true name and time", only_grows)
   }
 }

@@ -36,20 +36,29 @@ fn dough(trays: schedule.Trays) -> Batch {
   Batch { baker: "ann", recipe: "rye", trays, plan }
 }
 
+fn entry_by(who: Str) -> Entry {
+  Entry { by: who, at: Moment.epoch(), event: :booked(dough(1).plan) }
+}
+
+fn save(edit state: State, who: Str, id: Str, take row: Batch) {
+  state.batches.put(id, row)
+  state.history.put((id, state.history.count_under(id)), entry_by(who))
+}
+
 // The rack holds 10 trays and the deck holds 6, of which batch "a" has 4.
 fn busy_kitchen() -> State {
   var state = State {}
   state.capacities.put(station_key(:rack, "r"), 10)
   state.capacities.put(station_key(:deck, "d"), 6)
-  state.batches.put("a", dough(4))
+  save(edit state, "ann", "a", dough(4))
   state
 }
 
 test "no change overbooks a station, or removes a batch" {
   rule = "a batch is kept, and its new bookings fit their stations"
-  expect broken_rule(busy_kitchen(), "ann", state => state.batches.put("b", dough(2))) is none
-  expect broken_rule(busy_kitchen(), "ann", state => state.batches.put("b", dough(3))) == rule
-  expect broken_rule(busy_kitchen(), "ann", state => state.batches.put("a", dough(7))) == rule
+  expect broken_rule(busy_kitchen(), "ann", state => save(edit state, "ann", "b", dough(2))) is none
+  expect broken_rule(busy_kitchen(), "ann", state => save(edit state, "ann", "b", dough(3))) == rule
+  expect broken_rule(busy_kitchen(), "ann", state => save(edit state, "ann", "a", dough(7))) == rule
   expect broken_rule(busy_kitchen(), "ann", state => state.batches.remove("a")) == rule
 }
 
@@ -59,4 +68,19 @@ test "no change takes away room that's booked" {
   expect broken_rule(busy_kitchen(), "lea", state => state.capacities.put(key, 4)) is none
   expect broken_rule(busy_kitchen(), "lea", state => state.capacities.put(key, 3)) == rule
   expect broken_rule(busy_kitchen(), "lea", state => state.capacities.remove(key)) == rule
+}
+
+test "no change to a batch is left out of its history" {
+  expect broken_rule(busy_kitchen(), "ann", state => state.batches.put("b", dough(1)))
+    == "each change to a batch is in its history"
+}
+
+test "history isn't rewritten or forged" {
+  rule = "history is only added to, with the true name and time"
+  kitchen_now = busy_kitchen()
+  backdated = Entry { ..entry_by("bo"), at: Moment.epoch() - 1s }
+  expect broken_rule(kitchen_now, "lea", state => state.history.remove(("a", 0))) == rule
+  for (number, entry) in [(0, entry_by("bo")), (1, entry_by("lea")), (1, backdated)] {
+    expect broken_rule(kitchen_now, "bo", state => state.history.put(("a", number), entry)) == rule
+  }
 }

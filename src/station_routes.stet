@@ -1,15 +1,19 @@
 // The routes for racks and decks, which work alike.
+import error
 import json { Json }
 import server/http { Request, Response, SignedIn, Staff }
 import server/verbs { Verbs }
 import ./api { Listing, Paging }
-import ./kitchen { Capacity, Kind }
+import ./kitchen { Capacity, Kind, station_key }
 import ./planner
+import ./schedule { Window }
 import ./state { database }
 
 pub fn add_routes(edit router: http.Router<Text>) {
   router.read("GET /racks", list_racks)
   router.read("GET /decks", list_decks)
+  router.read("GET /racks/:name", show_rack)
+  router.read("GET /decks/:name", show_deck)
   router.write("PUT /racks/:name", set_rack)
   router.write("PUT /decks/:name", set_deck)
 }
@@ -31,6 +35,34 @@ fn list(request: Request, kind: Kind, paging: Paging) -> Listing<StationView> {
     api.listing(rows.page(paging.from, paging.limit, ((_, name), capacity) => {
       StationView { name, capacity }
     }))
+  })
+}
+
+data BookingView { batch: Text, baker: Text, trays: Int, start: Moment, end: Moment }
+data ScheduleView is Json { name: Text, capacity: Int, bookings: List<BookingView> }
+
+fn show_rack(_: SignedIn<Text>, request: Request, name: Str) -> ScheduleView {
+  show(request, :rack, name)
+}
+
+fn show_deck(_: SignedIn<Text>, request: Request, name: Str) -> ScheduleView {
+  show(request, :deck, name)
+}
+
+// A station has a limited number of open bookings, so they don't come in pages.
+fn show(request: Request, kind: Kind, name: Str) -> ScheduleView {
+  key = station_key(kind, name)
+  database.read(request, state => {
+    capacity = error.found(state.capacities.get(key))
+    var bookings = state.batches.all_with_key(it => it.station, key).map(row => {
+      holder = row.value()
+      booking = holder.booking(kind) else panic("the index only has batches that hold a booking")
+      Window { start, end } = booking.window
+      BookingView { batch: row.key(), baker: holder.baker, trays: holder.trays, start, end }
+    })
+
+    bookings.sort_by(booking => booking.start)
+    ScheduleView { name, capacity, bookings }
   })
 }
 

@@ -1,7 +1,7 @@
 // Plans and batches as JSON. These have their own types, so that the stored ones can change.
 import error
 import json { Json }
-import ./batch { Batch, Booking, Plan }
+import ./batch { Batch, Booking, Entry, Plan }
 import ./kitchen { Name }
 import ./schedule { Window }
 
@@ -39,5 +39,15 @@ pub fn show_batch(id: Str, shown: Batch) -> BatchView {
     recipe: shown.recipe,
     trays: shown.trays,
     plan: show_plan(shown.plan),
+  }
+}
+
+// The fields after `event` are left out where they don't apply.
+pub data EntryView is Json { by: Text, at: Moment, event: Text, plan: PlanView? = none }
+
+pub fn show_entry(entry: Entry) -> EntryView {
+  Entry { by, at, event } = entry
+  match event {
+    :booked(plan) => EntryView { by, at, event: "booked", plan: show_plan(plan) }
   }
 }
