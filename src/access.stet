@@ -3,6 +3,8 @@ import settings
 import server/auth
 import server/config
 import server/http
+import server/saved_state { Tx }
+import ./batch { Batch }
 
 pub const baker_role = 0
 pub const lead_role = 1
@@ -34,4 +36,9 @@ pub fn Roster.sign_in(self, request: http.SignInRequest) -> auth.SignIn<Text> {
   }
 
   auth.by_proof(auth.verify_token(request.bearer(), @bakers), baker_role)
+}
+
+// A batch is in the hands of its own baker, and of every lead.
+pub fn may_change(tx: Tx, changed: Batch) -> Bool {
+  tx.user_id == changed.baker or is_lead(tx.role)
 }

@@ -1,61 +1,103 @@
 // One batch of dough, and the rules that need no other batch.
 import error
-import ./kitchen { Kind, Name, Recipe }
-import ./schedule { Trays, Window }
+import server/store
+import ./kitchen { Kind, Minutes, Name, Recipe }
+import ./plan { Booking, Plan }
+import ./schedule { Trays }
 
-pub data Booking { station: Name, window: Window }
+// When the proof really started, and the recipe's limit when that was recorded.
+pub data Rise { started: Moment, limit: Minutes }
 
-// A batch's two stages. There's no way to write down just one of them.
-pub data Plan { rack: Booking, deck: Booking }
+pub fn Rise.deadline(self) -> Moment { @started + 1m * @limit }
 
-pub fn Plan.booking(self, kind: Kind) -> Booking {
-  match kind {
-    :rack => @rack
-    :deck => @deck
+// Dough rises until it's in the oven, whether or not it's still on its rack.
+pub fn Rise.is_over(self, at: Moment) -> Bool { at > @deadline() }
+
+// How far a batch has come, with the times that were recorded on the way.
+pub type Progress =
+  | planned
+  | proofing(rise: Rise)
+  | proofed(rise: Rise, off_rack: Moment)
+  | baking(rise: Rise, off_rack: Moment, into_oven: Moment)
+  | baked(rise: Rise, off_rack: Moment, into_oven: Moment, out_of_oven: Moment)
+
+pub type Batch {
+  pub readonly baker: Text,
+  pub readonly recipe: Name,
+  pub readonly trays: Trays,
+  pub readonly plan: Plan,
+  pub readonly progress: Progress = :planned,
+}
+
+pub Batch is store.Row
+
+pub fn Batch.new(baker: Str, recipe: Name, trays: Trays, plan: Plan) -> Batch {
+  Batch { baker, recipe, trays, plan }
+}
+
+// The booking that the batch holds on this kind of station. It's given up when its stage ends.
+pub fn Batch.booking(self, kind: Kind) -> Booking? {
+  is_needed = match @progress {
+    :planned | :proofing(_) => true
+    :proofed(_, _) | :baking(_, _, _) => kind is :deck
+    :baked(_, _, _, _) => false
+  }
+
+  if is_needed { @plan.booking(kind) } else { none }
+}
+
+// The rise that's going on now, if there is one.
+pub fn Batch.rising(self) -> Rise? {
+  match @progress {
+    :proofing(rise) | :proofed(rise, _) => rise
+    :planned | :baking(_, _, _) | :baked(_, _, _, _) => none
   }
 }
 
-pub data Batch { baker: Text, recipe: Name, trays: Trays, plan: Plan }
+// Whether the dough has risen too long, or had when it went into the oven.
+pub fn Batch.is_overproofed(self, now: Moment) -> Bool {
+  match @progress {
+    :proofing(rise) | :proofed(rise, _) => rise.is_over(now)
+    :baking(rise, _, into_oven) | :baked(rise, _, into_oven, _) => rise.is_over(into_oven)
+    :planned => false
+  }
+}
 
-// The booking that the batch holds on this kind of station, if it still needs one.
-pub fn Batch.booking(self, kind: Kind) -> Booking? { @plan.booking(kind) }
+// The moment after which the batch has to wait for a lead, if there is one.
+pub fn Batch.held_after(self) -> Moment? { @rising()?.deadline() }
 
-pub type Event = booked(Plan)
+pub fn Batch.is_held(self, now: Moment) -> Bool { @held_after() is some(moment) and now > moment }
+
+pub type Step = start_proof | end_proof | start_bake | end_bake
+
+// Records that a step was taken at `at`, which may be earlier than `now`.
+pub fn Batch.record(edit self, step: Step, at: Moment, now: Moment, recipe: Recipe) {
+  error.check(at <= now, "a step can't be recorded before it happens", code: "in_the_future")
+
+  // This goes by `now` and not by `at`, so that giving an earlier time can't get around a lead.
+  if step is :start_bake and @is_held(now) {
+    fail error.conflict("this dough has overproofed, so a lead has to decide", code: "overproofed")
+  }
+
+  @progress = match (step, @progress) {
+    (:start_proof, :planned) => :proofing(Rise { started: at, limit: recipe.max_proof })
+    (:end_proof, :proofing(rise)) => :proofed(rise, not_before(rise.started, at))
+    (:start_bake, :proofed(rise, off_rack)) => :baking(rise, off_rack, not_before(off_rack, at))
+    (:end_bake, :baking(rise, off_rack, into_oven)) =>
+      :baked(rise, off_rack, into_oven, not_before(into_oven, at))
+    else => fail error.conflict("{step} isn't this batch's next step", code: "wrong_step")
+  }
+}
+
+fn not_before(earliest: Moment, at: Moment) -> Moment {
+  if at < earliest {
+    fail error.conflict("this step can't have been before {earliest}", code: "too_early")
+  }
+
+  at
+}
+
+pub type Event = booked(Plan) | recorded(Step, Moment)
 
 // A line of a batch's history. `at` is when the service was told.
 pub data Entry { by: Text, at: Moment, event: Event }
-
-// A booking may start this long ago, so that "now" on a baker's clock isn't refused.
-const grace = 5m
-
-// Fails unless dough that hasn't begun to rise could follow this plan, and stay within its limits.
-pub fn check_new_plan(plan: Plan, recipe: Recipe, now: Moment) {
-  (rack, deck) = (plan.rack.window, plan.deck.window)
-  check_not_past(rack.start, now)
-  check_order(plan)
-  if rack.end - rack.start < 1m * recipe.min_proof {
-    fail error.conflict(
-      "this recipe proofs for at least {recipe.min_proof} minutes",
-      code: "proof_too_short",
-    )
-  }
-
-  if deck.start - rack.start > 1m * recipe.max_proof {
-    fail error.conflict(
-      "this recipe has to be in the oven within {recipe.max_proof} minutes of starting to proof",
-      code: "would_overproof",
-    )
-  }
-}
-
-fn check_not_past(start: Moment, now: Moment) {
-  error.check(start >= now - grace, "a booking can't start in the past", code: "in_the_past")
-}
-
-fn check_order(plan: Plan) {
-  error.check(
-    plan.rack.window.end <= plan.deck.window.start,
-    "the bake can't start before the proof ends",
-    code: "out_of_order",
-  )
-}

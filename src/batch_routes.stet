@@ -4,6 +4,7 @@ import json { Json }
 import server/http { Created, Reply, Request, Response, SignedIn }
 import server/verbs { Verbs }
 import ./api { Listing, PageSize, Paging }
+import ./batch { Step }
 import ./kitchen { Name }
 import ./planner
 import ./schedule { Trays }
@@ -13,12 +14,14 @@ import ./views { BatchView, EntryView, PlanView }
 pub fn add_routes(edit router: http.Router<Text>) {
   router.write("POST /batches", add)
   router.read("GET /batches", list)
+  router.read("GET /batches/held", list_held)
   router.read("GET /batches/:id", show)
   router.read("GET /batches/:id/history", show_history)
+  router.write("POST /batches/:id/steps", record)
 }
 
-fn view(state: State, id: Str) -> BatchView {
-  views.show_batch(id, error.found(state.batches.get(id)))
+fn view(state: State, id: Str, now: Moment) -> BatchView {
+  views.show_batch(id, error.found(state.batches.get(id)), now)
 }
 
 data NewBatch is Json { recipe: Name, trays: Trays, plan: PlanView }
@@ -27,12 +30,13 @@ fn add(caller: SignedIn<Text>, request: Request, new: NewBatch) -> Response {
   plan = views.read_plan(new.plan)
   database.write(request, caller, (state, tx) => {
     id = planner.add_batch(edit state, edit tx, new.recipe, new.trays, plan)
-    Created(view(state, id)).respond()
+    Created(view(state, id, tx.now)).respond()
   })
 }
 
 fn show(_: SignedIn<Text>, request: Request, id: Str) -> BatchView {
-  database.read(request, state => view(state, id))
+  now = Clock.now()
+  database.read(request, state => view(state, id, now))
 }
 
 data Search is http.Query { baker: Text?, from: Text = "", limit: PageSize = 50 }
@@ -40,13 +44,24 @@ data Search is http.Query { baker: Text?, from: Text = "", limit: PageSize = 50 
 // The newest batch comes first.
 fn list(_: SignedIn<Text>, request: Request, search: Search) -> Listing<BatchView> {
   Search { baker, from, limit } = search
+  now = Clock.now()
   database.read(request, state => api.listing(match baker {
     some(name) => state.batches
       .all_with_key(it => it.baker, name)
       .reversed()
-      .page(from, limit, (id, row) => views.show_batch(id, row))
-    none => state.batches.all().reversed().page(from, limit, (id, row) => views.show_batch(id, row))
+      .page(from, limit, (id, row) => views.show_batch(id, row, now))
+    none =>
+      state.batches.all().reversed().page(from, limit, (id, row) => views.show_batch(id, row, now))
   }))
+}
+
+// The batch that has been held the longest comes first.
+fn list_held(_: SignedIn<Text>, request: Request, paging: Paging) -> Listing<BatchView> {
+  now = Clock.now()
+  database.read(request, state => {
+    held = state.batches.all_by(it => it.held_after).before(now)
+    api.listing(held.page(paging.from, paging.limit, (id, row) => views.show_batch(id, row, now)))
+  })
 }
 
 fn show_history(
@@ -59,5 +74,15 @@ fn show_history(
     if not state.batches.has(id) { fail error.not_found() }
     entries = state.history.all().under(id)
     api.listing(entries.page(paging.from, paging.limit, (_, entry) => views.show_entry(entry)))
+  })
+}
+
+// A step with no time was taken just now.
+data NewStep is Json { step: Step, at: Moment? }
+
+fn record(caller: SignedIn<Text>, request: Request, id: Str, new: NewStep) -> Response {
+  database.write(request, caller, (state, tx) => {
+    planner.record(edit state, tx, id, new.step, new.at else tx.now)
+    http.json_of(200, view(state, id, tx.now))
   })
 }

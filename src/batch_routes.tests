@@ -2,7 +2,7 @@
 import tasks
 import server/scenarios { move_clock }
 import ./main
-import ./scene { at, book, capacity, outcome, person, plan }
+import ./scene { at, book, capacity, outcome, limits, person, plan, step }
 
 with scenarios
 
@@ -103,5 +103,59 @@ test "a batch's history begins with its booking" {
     expect history.text_at("items.0.event") == "booked" and history.text_at("items.0.by") == "ann"
     expect history.json_at("items.0.plan") == plan((0, 60), (60, 90))
     expect person("bo").get("/batches/nothing/history").status() == 404
+  })
+}
+
+// Ann books 4 trays, and starts their proof at 09:00, so they have to be in the oven by 10:30.
+fn start_rye() -> Text {
+  id = book(person("ann"), 4, plan((0, 60), (60, 90))).text_at("id")
+  expect step(person("ann"), id, "start_proof", 0).text_at("bake_by") == at(90)
+  id
+}
+
+test "a batch goes through its steps in order, and gives up each station as it leaves it" {
+  in_kitchen(() => {
+    (ann, id) = (person("ann"), start_rye())
+    move_clock(50m)
+    expect outcome(step(person("bo"), id, "end_proof")) == "403 not_yours"
+    expect outcome(step(ann, id, "start_proof")) == "409 wrong_step"
+    expect outcome(step(ann, id, "start_bake")) == "409 wrong_step"
+    expect outcome(step(ann, id, "end_proof", 51)) == "400 in_the_future"
+    expect outcome(step(ann, id, "end_proof", -1)) == "409 too_early"
+    expect step(person("lea"), id, "end_proof", 45).text_at("status") == "proofed"
+    expect ann.get("/racks/r1").int_at("bookings.size") == 0
+    expect step(ann, id, "start_bake", 48).text_at("status") == "baking"
+    expect ann.get("/decks/d1").int_at("bookings.size") == 1
+
+    move_clock(1h)
+    baked = step(ann, id, "end_bake", 80)
+    expect baked.text_at("status") == "baked" and baked.json_at("overproofed") == "false"
+    expect ann.get("/decks/d1").int_at("bookings.size") == 0
+    history = ann.get("/batches/{id}/history")
+    expect history.text_at("items.2.by") == "lea"
+    steps = [("start_proof", 0), ("end_proof", 45), ("start_bake", 48), ("end_bake", 80)]
+    for index, (name, minutes) in steps {
+      expect baked.text_at("recorded.{name}") == at(minutes)
+      expect history.text_at("items.{index + 1}.event") == name
+      expect history.text_at("items.{index + 1}.happened_at") == at(minutes)
+    }
+  })
+}
+
+test "dough that overproofs on the bench is held, whatever time is given or recipe is changed" {
+  in_kitchen(() => {
+    (ann, lea, id) = (person("ann"), person("lea"), start_rye())
+    move_clock(89m)
+    expect step(ann, id, "end_proof", 60).text_at("status") == "proofed"
+    expect lea.get("/batches/held").int_at("items.size") == 0
+
+    move_clock(2m)
+    expect outcome(lea.put("/recipes/rye", limits(30, 600))) == "200"
+    expect outcome(step(ann, id, "start_bake")) == "409 overproofed"
+    expect outcome(step(ann, id, "start_bake", 61)) == "409 overproofed"
+    expect outcome(step(lea, id, "start_bake")) == "409 overproofed"
+    held = lea.get("/batches/held")
+    expect held.text_at("items.0.id") == id and held.text_at("items.0.status") == "held"
+    expect held.json_at("items.0.overproofed") == "true"
   })
 }

@@ -2,8 +2,10 @@
 // run one at a time, and which save nothing if they fail.
 import error
 import server/saved_state { Tx }
-import ./batch { Batch, Entry, Event, Plan }
+import ./access
+import ./batch { Batch, Entry, Event, Step }
 import ./kitchen { Capacity, Kind, Name, Recipe, station_key }
+import ./plan { Plan }
 import ./schedule { Trays }
 import ./state { State }
 
@@ -24,14 +26,31 @@ pub fn set_capacity(edit state: State, now: Moment, kind: Kind, name: Name, capa
 
 // Books both stages of a new batch, and returns its id.
 pub fn add_batch(edit state: State, edit tx: Tx, recipe: Name, trays: Trays, plan: Plan) -> Text {
-  batch.check_new_plan(plan, find_recipe(state, recipe), tx.now)
+  plan.check_new(find_recipe(state, recipe), tx.now)
   id = tx.new_id()
-  added = Batch { baker: tx.user_id, recipe, trays, plan }
+  added = Batch(tx.user_id, recipe, trays, plan)
   state.batches.insert(id, added)
   check_room(state, added, :rack)
   check_room(state, added, :deck)
   add_to_history(edit state, tx, id, :booked(plan))
   id
+}
+
+pub fn record(edit state: State, tx: Tx, id: Str, step: Step, at: Moment) {
+  var changed = batch_to_change(state, tx, id)
+  recipe = state.recipes.get(changed.recipe) else panic("a recipe is never removed")
+  changed.record(step, at, tx.now, recipe)
+  state.batches.put(id, changed)
+  add_to_history(edit state, tx, id, :recorded(step, at))
+}
+
+fn batch_to_change(state: State, tx: Tx, id: Str) -> Batch {
+  found = error.found(state.batches.get(id))
+  if not access.may_change(tx, found) {
+    fail error.forbidden("only its baker or a lead can change a batch", code: "not_yours")
+  }
+
+  found
 }
 
 fn add_to_history(edit state: State, tx: Tx, id: Str, take event: Event) {

@@ -49,3 +49,10 @@ pub fn outcome(reply: Reply) -> Text {
     "{reply.status()} {reply.text_at("error")}"
   }
 }
+
+// Records a step, as taken now or else at this many minutes after 09:00.
+pub fn step(baker: TestClient, id: Str, name: Str, minutes: Int? = none) -> Reply {
+  var body = json.object().put("step", name)
+  if minutes is some(given) { body = body.put("at", at(given)) }
+  baker.post("/batches/{id}/steps", body.finish())
+}

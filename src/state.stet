@@ -7,11 +7,16 @@ import ./kitchen { Capacity, Kind, Recipe, station_key }
 import ./schedule { Hold, Peak }
 
 // A booking is only stored in its batch, so a station's schedule is found through `station`.
-pub data BatchIndexes { station: store.Index<(Text, Text)>, baker: store.Index<Text> }
+pub data BatchIndexes {
+  station: store.Index<(Text, Text)>,
+  baker: store.Index<Text>,
+  held_after: store.Index<Moment>,
+}
 
 pub BatchIndexes is store.Indexes<Text, Batch> {
   fn add_keys(edit self, _id: Text, row: Batch) {
     @baker.add(row.baker)
+    if row.held_after() is some(moment) { @held_after.add(moment) }
     if row.booking(:rack) is some(booking) { @station.add(station_key(:rack, booking.station)) }
     if row.booking(:deck) is some(booking) { @station.add(station_key(:deck, booking.station)) }
   }
@@ -83,6 +88,20 @@ pub State is saved_state.Stored {
     })
 
     tx.guard_rule("a station is kept, with room for what's booked from now on", capacities_fit)
+
+    in_right_hands = batches.all_changes(before.batches, (_, was, saved) => match was {
+      some(earlier) => access.may_change(tx, earlier) and saved?.baker == earlier.baker
+      none => saved?.baker == tx.user_id
+    })
+
+    tx.guard_rule("a batch stays its baker's, and only they or a lead change it", in_right_hands)
+
+    stays_held = batches.all_changes(before.batches, (_, was, saved) => {
+      not (was is some(earlier) and earlier.is_held(tx.now))
+        or (saved is some(row) and row.is_held(tx.now))
+    })
+
+    tx.guard_rule("a held batch stays held until a lead decides", stays_held)
 
     is_recorded = batches.all_changes(before.batches, (id, _, _) => {
       history.count_under(id) > before.history.count_under(id)

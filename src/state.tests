@@ -1,5 +1,6 @@
 // These tests break each rule in `State.rules` on purpose. The routes never do, so nothing else
 // would notice if a rule were weakened or removed.
+import ./plan { Booking, Plan }
 
 // Returns the name of the rule that this edit breaks, if any. Lea and Max are the leads.
 fn broken_rule(before: State, who: Str, make_edit: fn(edit State)) -> Text? {
@@ -28,12 +29,12 @@ test "only a lead sets a capacity" {
 // Ann's batch, which is on rack r for the first hour and on deck d for the second.
 fn dough(trays: schedule.Trays) -> Batch {
   (start, middle, end) = (Moment.epoch(), Moment.epoch() + 1h, Moment.epoch() + 2h)
-  plan = batch.Plan {
-    rack: batch.Booking { station: "r", window: schedule.Window { start, end: middle } },
-    deck: batch.Booking { station: "d", window: schedule.Window { start: middle, end } },
+  plan = Plan {
+    rack: Booking { station: "r", window: schedule.Window { start, end: middle } },
+    deck: Booking { station: "d", window: schedule.Window { start: middle, end } },
   }
 
-  Batch { baker: "ann", recipe: "rye", trays, plan }
+  Batch("ann", "rye", trays, plan)
 }
 
 fn entry_by(who: Str) -> Entry {
@@ -82,5 +83,32 @@ test "history isn't rewritten or forged" {
   expect broken_rule(kitchen_now, "lea", state => state.history.remove(("a", 0))) == rule
   for (number, entry) in [(0, entry_by("bo")), (1, entry_by("lea")), (1, backdated)] {
     expect broken_rule(kitchen_now, "bo", state => state.history.put(("a", number), entry)) == rule
+  }
+}
+
+test "a baker can't change, take or invent another's batch" {
+  rule = "a batch stays its baker's, and only they or a lead change it"
+  taken = Batch("lea", "rye", 4, dough(4).plan)
+  expect broken_rule(busy_kitchen(), "lea", state => save(edit state, "lea", "a", dough(1))) is none
+  expect broken_rule(busy_kitchen(), "bo", state => save(edit state, "bo", "a", dough(1))) == rule
+  expect broken_rule(busy_kitchen(), "bo", state => save(edit state, "bo", "b", dough(1))) == rule
+  expect broken_rule(busy_kitchen(), "lea", state => save(edit state, "lea", "a", taken)) == rule
+}
+
+// Batch "a" began to rise two hours ago.
+fn kitchen_with_held_batch() -> State {
+  var state = busy_kitchen(), held = dough(4)
+  held.record(:start_proof, Moment.epoch() - 2h, Moment.epoch(), rye)
+  save(edit state, "ann", "a", held)
+  state
+}
+
+test "nobody resets a held batch's clock without a decision" {
+  for who in ["ann", "lea"] {
+    expect broken_rule(
+      kitchen_with_held_batch(),
+      who,
+      state => save(edit state, who, "a", dough(4)),
+    ) == "a held batch stays held until a lead decides"
   }
 }

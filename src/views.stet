@@ -1,8 +1,9 @@
 // Plans and batches as JSON. These have their own types, so that the stored ones can change.
 import error
 import json { Json }
-import ./batch { Batch, Booking, Entry, Plan }
+import ./batch { Batch, Entry, Progress }
 import ./kitchen { Name }
+import ./plan { Booking, Plan }
 import ./schedule { Window }
 
 pub data RackTime is Json { rack: Name, start: Moment, end: Moment }
@@ -29,25 +30,83 @@ fn show_plan(plan: Plan) -> PlanView {
   }
 }
 
-pub data BatchView { id: Text, baker: Text, recipe: Text, trays: Int, plan: PlanView }
-pub BatchView is Json { writes_null = true }
+// When each step was really taken. Those that haven't been are left out.
+pub data Recorded {
+  start_proof: Moment? = none,
+  end_proof: Moment? = none,
+  start_bake: Moment? = none,
+  end_bake: Moment? = none,
+}
 
-pub fn show_batch(id: Str, shown: Batch) -> BatchView {
+fn show_recorded(progress: Progress) -> Recorded {
+  match progress {
+    :planned => Recorded {}
+    :proofing(rise) => Recorded { start_proof: rise.started }
+    :proofed(rise, end_proof) => Recorded { start_proof: rise.started, end_proof }
+    :baking(rise, end_proof, start_bake) => Recorded {
+      start_proof: rise.started,
+      end_proof,
+      start_bake,
+    }
+    :baked(rise, end_proof, start_bake, end_bake) => Recorded {
+      start_proof: rise.started,
+      end_proof,
+      start_bake,
+      end_bake,
+    }
+  }
+}
+
+fn status(shown: Batch, now: Moment) -> Str {
+  if shown.is_held(now) { return "held" }
+  match shown.progress {
+    :planned => "planned"
+    :proofing(_) => "proofing"
+    :proofed(_, _) => "proofed"
+    :baking(_, _, _) => "baking"
+    :baked(_, _, _, _) => "baked"
+  }
+}
+
+pub data BatchView is Json {
+  id: Text,
+  baker: Text,
+  recipe: Text,
+  trays: Int,
+  status: Text,
+  overproofed: Bool,
+  bake_by: Moment?,
+  plan: PlanView,
+  recorded: Recorded,
+}
+
+pub fn show_batch(id: Str, shown: Batch, now: Moment) -> BatchView {
   BatchView {
     id,
     baker: shown.baker,
     recipe: shown.recipe,
     trays: shown.trays,
+    status: status(shown, now),
+    overproofed: shown.is_overproofed(now),
+    bake_by: shown.rising()?.deadline(),
     plan: show_plan(shown.plan),
+    recorded: show_recorded(shown.progress),
   }
 }
 
 // The fields after `event` are left out where they don't apply.
-pub data EntryView is Json { by: Text, at: Moment, event: Text, plan: PlanView? = none }
+pub data EntryView is Json {
+  by: Text,
+  at: Moment,
+  event: Text,
+  plan: PlanView? = none,
+  happened_at: Moment? = none,
+}
 
 pub fn show_entry(entry: Entry) -> EntryView {
   Entry { by, at, event } = entry
   match event {
     :booked(plan) => EntryView { by, at, event: "booked", plan: show_plan(plan) }
+    :recorded(step, happened_at) => EntryView { by, at, event: step.name, happened_at }
   }
 }

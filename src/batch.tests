@@ -1,0 +1,23 @@
+import ./schedule { Window }
+
+fn minute(n: Int) -> Moment { Moment.epoch() + 1m * n }
+
+const rye = Recipe { min_proof: 30, max_proof: 90 }
+
+// Dough that started to rise at minute 0, and left its rack at minute 60.
+fn proofed_rye() -> Batch {
+  rack = Booking { station: "r", window: Window { start: minute(0), end: minute(60) } }
+  deck = Booking { station: "d", window: Window { start: minute(60), end: minute(90) } }
+  var dough = Batch("ann", "rye", 4, Plan { rack, deck })
+  dough.record(:start_proof, minute(0), minute(0), rye)
+  dough.record(:end_proof, minute(60), minute(60), rye)
+  dough
+}
+
+test "dough may go in exactly at its limit, and not a microsecond later" {
+  var dough = proofed_rye()
+  late = minute(90) + 1us
+  expect dough.record(:start_bake, late, late, rye) fails e and e.code == "overproofed"
+  dough.record(:start_bake, minute(90), minute(90), rye)
+  expect not dough.is_overproofed(minute(1000))
+}
