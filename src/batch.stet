@@ -20,6 +20,7 @@ pub type Progress =
   | proofed(rise: Rise, off_rack: Moment)
   | baking(rise: Rise, off_rack: Moment, into_oven: Moment)
   | baked(rise: Rise, off_rack: Moment, into_oven: Moment, out_of_oven: Moment)
+  | canceled
 
 pub type Batch {
   pub readonly baker: Text,
@@ -40,17 +41,24 @@ pub fn Batch.booking(self, kind: Kind) -> Booking? {
   is_needed = match @progress {
     :planned | :proofing(_) => true
     :proofed(_, _) | :baking(_, _, _) => kind is :deck
-    :baked(_, _, _, _) => false
+    :baked(_, _, _, _) | :canceled => false
   }
 
   if is_needed { @plan.booking(kind) } else { none }
+}
+
+// That booking, unless the batch already held it when it was `was`.
+pub fn Batch.new_booking(self, was: Batch?, kind: Kind) -> Booking? {
+  booking = try @booking(kind)
+  is_kept = was is some(earlier) and earlier.booking(kind) == booking and earlier.trays == @trays
+  if is_kept { none } else { booking }
 }
 
 // The rise that's going on now, if there is one.
 pub fn Batch.rising(self) -> Rise? {
   match @progress {
     :proofing(rise) | :proofed(rise, _) => rise
-    :planned | :baking(_, _, _) | :baked(_, _, _, _) => none
+    :planned | :baking(_, _, _) | :baked(_, _, _, _) | :canceled => none
   }
 }
 
@@ -59,7 +67,7 @@ pub fn Batch.is_overproofed(self, now: Moment) -> Bool {
   match @progress {
     :proofing(rise) | :proofed(rise, _) => rise.is_over(now)
     :baking(rise, _, into_oven) | :baked(rise, _, into_oven, _) => rise.is_over(into_oven)
-    :planned => false
+    :planned | :canceled => false
   }
 }
 
@@ -75,9 +83,7 @@ pub fn Batch.record(edit self, step: Step, at: Moment, now: Moment, recipe: Reci
   error.check(at <= now, "a step can't be recorded before it happens", code: "in_the_future")
 
   // This goes by `now` and not by `at`, so that giving an earlier time can't get around a lead.
-  if step is :start_bake and @is_held(now) {
-    fail error.conflict("this dough has overproofed, so a lead has to decide", code: "overproofed")
-  }
+  if step is :start_bake and @is_held(now) { fail needs_decision() }
 
   @progress = match (step, @progress) {
     (:start_proof, :planned) => :proofing(Rise { started: at, limit: recipe.max_proof })
@@ -97,7 +103,48 @@ fn not_before(earliest: Moment, at: Moment) -> Moment {
   at
 }
 
-pub type Event = booked(Plan) | recorded(Step, Moment)
+// Replaces the plan. Whether its stations have room is for the caller to check.
+pub fn Batch.reschedule(edit self, take plan: Plan, now: Moment, recipe: Recipe) {
+  match @progress {
+    :planned => {
+      plan.rack.check_start(@booking(:rack), now)
+      plan.check_order()
+      plan.check_limits(recipe)
+    }
+
+    // Rising dough may be given a deck after its limit, since there may be none sooner.
+    :proofing(_) => {
+      plan.rack.check_start(@booking(:rack), now)
+      plan.check_order()
+    }
+
+    :proofed(_, _) | :baking(_, _, _) => if plan.rack != @plan.rack {
+      fail error.conflict("the proof has ended, so its booking can't change", code: "too_late")
+    }
+
+    :baked(_, _, _, _) | :canceled => fail error.conflict("this batch is over", code: "too_late")
+  }
+
+  plan.deck.check_start(@booking(:deck), now)
+  @plan = plan
+}
+
+pub fn Batch.cancel(edit self, now: Moment) {
+  match @progress {
+    :planned => {}
+    :proofing(rise) | :proofed(rise, _) => if rise.is_over(now) { fail needs_decision() }
+    :baking(_, _, _) | :baked(_, _, _, _) | :canceled =>
+      fail error.conflict("this batch is in the oven, or is over", code: "too_late")
+  }
+
+  @progress = :canceled
+}
+
+fn needs_decision() -> error.Error {
+  error.conflict("this dough has overproofed, so a lead has to decide", code: "overproofed")
+}
+
+pub type Event = booked(Plan) | rescheduled(Plan) | recorded(Step, Moment) | canceled
 
 // A line of a batch's history. `at` is when the service was told.
 pub data Entry { by: Text, at: Moment, event: Event }

@@ -18,6 +18,8 @@ pub fn add_routes(edit router: http.Router<Text>) {
   router.read("GET /batches/:id", show)
   router.read("GET /batches/:id/history", show_history)
   router.write("POST /batches/:id/steps", record)
+  router.write("PUT /batches/:id/plan", reschedule)
+  router.write("POST /batches/:id/cancel", cancel)
 }
 
 fn view(state: State, id: Str, now: Moment) -> BatchView {
@@ -83,6 +85,21 @@ data NewStep is Json { step: Step, at: Moment? }
 fn record(caller: SignedIn<Text>, request: Request, id: Str, new: NewStep) -> Response {
   database.write(request, caller, (state, tx) => {
     planner.record(edit state, tx, id, new.step, new.at else tx.now)
+    http.json_of(200, view(state, id, tx.now))
+  })
+}
+
+fn reschedule(caller: SignedIn<Text>, request: Request, id: Str, sent: PlanView) -> Response {
+  plan = views.read_plan(sent)
+  database.write(request, caller, (state, tx) => {
+    planner.reschedule(edit state, tx, id, plan)
+    http.json_of(200, view(state, id, tx.now))
+  })
+}
+
+fn cancel(caller: SignedIn<Text>, request: Request, id: Str) -> Response {
+  database.write(request, caller, (state, tx) => {
+    planner.cancel(edit state, tx, id)
     http.json_of(200, view(state, id, tx.now))
   })
 }

@@ -2,7 +2,7 @@
 import tasks
 import server/scenarios { move_clock }
 import ./main
-import ./scene { at, book, capacity, outcome, limits, person, plan, step }
+import ./scene { at, book, capacity, outcome, limits, person, plan, replan, step, call_off }
 
 with scenarios
 
@@ -157,5 +157,55 @@ test "dough that overproofs on the bench is held, whatever time is given or reci
     held = lea.get("/batches/held")
     expect held.text_at("items.0.id") == id and held.text_at("items.0.status") == "held"
     expect held.json_at("items.0.overproofed") == "true"
+  })
+}
+
+test "a batch moves as a whole, and keeps its old plan if the new one is refused" {
+  in_kitchen(() => {
+    (ann, bo) = (person("ann"), person("bo"))
+    id = book(ann, 6, plan((0, 60), (60, 90))).text_at("id")
+    expect outcome(book(bo, 1, plan((40, 100), (100, 130), rack: "r2"))) == "201"
+    expect outcome(replan(bo, id, plan((10, 70), (70, 100)))) == "403 not_yours"
+    expect outcome(replan(ann, id, plan((10, 70), (70, 100)))) == "200"
+    expect outcome(replan(ann, id, plan((20, 80), (80, 110)))) == "409 deck_full"
+    expect outcome(replan(ann, id, plan((10, 70), (130, 160)))) == "409 would_overproof"
+    expect ann.get("/batches/{id}").json_at("plan") == plan((10, 70), (70, 100))
+    history = ann.get("/batches/{id}/history")
+    expect history.int_at("items.size") == 2 and history.text_at("items.1.event") == "rescheduled"
+    expect outcome(book(bo, 6, plan((0, 60), (60, 70), rack: "r2"))) == "201"
+  })
+}
+
+test "a stage that's under way can be made longer, and one that has ended can't change" {
+  in_kitchen(() => {
+    (ann, id) = (person("ann"), start_rye())
+    move_clock(40m)
+    expect outcome(replan(ann, id, plan((0, 70), (70, 100), rack: "r2"))) == "400 in_the_past"
+    expect outcome(replan(ann, id, plan((0, 70), (100, 130)))) == "200"
+    _ = step(ann, id, "end_proof")
+    expect outcome(replan(ann, id, plan((0, 40), (40, 70)))) == "409 too_late"
+    expect outcome(replan(ann, id, plan((0, 70), (30, 70)))) == "400 in_the_past"
+    expect outcome(replan(ann, id, plan((0, 70), (40, 70)))) == "200"
+    _ = step(ann, id, "start_bake")
+    move_clock(20m)
+    expect outcome(replan(ann, id, plan((0, 70), (40, 80)))) == "200"
+    expect outcome(call_off(ann, id)) == "409 too_late"
+    _ = step(ann, id, "end_bake")
+    expect outcome(replan(ann, id, plan((0, 70), (40, 90)))) == "409 too_late"
+  })
+}
+
+test "canceling gives up both stations, but isn't a way around a lead" {
+  in_kitchen(() => {
+    (ann, id) = (person("ann"), start_rye())
+    expect outcome(call_off(person("bo"), id)) == "403 not_yours"
+    expect call_off(ann, id).text_at("status") == "canceled"
+    expect outcome(call_off(ann, id)) == "409 too_late"
+    for path in ["/racks/r1", "/decks/d1"] { expect ann.get(path).int_at("bookings.size") == 0 }
+
+    forgotten = start_rye()
+    move_clock(2h)
+    expect outcome(call_off(ann, forgotten)) == "409 overproofed"
+    expect replan(ann, forgotten, plan((120, 180), (180, 210))).text_at("status") == "held"
   })
 }

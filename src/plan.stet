@@ -18,11 +18,27 @@ pub fn Plan.booking(self, kind: Kind) -> Booking {
 // A booking may start this long ago, so that "now" on a baker's clock isn't refused.
 const grace = 5m
 
-// Fails unless dough that hasn't begun to rise could follow this plan, and stay within its limits.
-pub fn Plan.check_new(self, recipe: Recipe, now: Moment) {
+// Fails if the booking starts in the past, unless it only changes the end of the one that's `held`.
+pub fn Booking.check_start(self, held: Booking?, now: Moment) {
+  if held is some(was) and was.station == @station and was.window.start == @window.start { return }
+  error.check(
+    @window.start >= now - grace,
+    "a booking can't start in the past",
+    code: "in_the_past",
+  )
+}
+
+pub fn Plan.check_order(self) {
+  error.check(
+    @rack.window.end <= @deck.window.start,
+    "the bake can't start before the proof ends",
+    code: "out_of_order",
+  )
+}
+
+// Fails unless dough that follows this plan would stay within its recipe's limits.
+pub fn Plan.check_limits(self, recipe: Recipe) {
   (rack, deck) = (@rack.window, @deck.window)
-  check_not_past(rack.start, now)
-  @check_order()
   if rack.end - rack.start < 1m * recipe.min_proof {
     fail error.conflict(
       "this recipe proofs for at least {recipe.min_proof} minutes",
@@ -36,16 +52,4 @@ pub fn Plan.check_new(self, recipe: Recipe, now: Moment) {
       code: "would_overproof",
     )
   }
-}
-
-fn check_not_past(start: Moment, now: Moment) {
-  error.check(start >= now - grace, "a booking can't start in the past", code: "in_the_past")
-}
-
-fn Plan.check_order(self) {
-  error.check(
-    @rack.window.end <= @deck.window.start,
-    "the bake can't start before the proof ends",
-    code: "out_of_order",
-  )
 }

@@ -5,7 +5,7 @@ import server/saved_state { Tx }
 import ./access
 import ./batch { Batch, Entry, Event, Step }
 import ./kitchen { Capacity, Kind, Name, Recipe, station_key }
-import ./plan { Plan }
+import ./plan { Booking, Plan }
 import ./schedule { Trays }
 import ./state { State }
 
@@ -26,22 +26,32 @@ pub fn set_capacity(edit state: State, now: Moment, kind: Kind, name: Name, capa
 
 // Books both stages of a new batch, and returns its id.
 pub fn add_batch(edit state: State, edit tx: Tx, recipe: Name, trays: Trays, plan: Plan) -> Text {
-  plan.check_new(find_recipe(state, recipe), tx.now)
+  limits = find_recipe(state, recipe)
+  plan.rack.check_start(none, tx.now)
+  plan.check_order()
+  plan.check_limits(limits)
   id = tx.new_id()
-  added = Batch(tx.user_id, recipe, trays, plan)
-  state.batches.insert(id, added)
-  check_room(state, added, :rack)
-  check_room(state, added, :deck)
-  add_to_history(edit state, tx, id, :booked(plan))
+  if state.batches.has(id) { panic("a new id is never in use") }
+  save(edit state, tx, id, Batch(tx.user_id, recipe, trays, plan), :booked(plan))
   id
+}
+
+pub fn reschedule(edit state: State, tx: Tx, id: Str, plan: Plan) {
+  var changed = batch_to_change(state, tx, id)
+  changed.reschedule(plan, tx.now, recipe_of(state, changed))
+  save(edit state, tx, id, changed, :rescheduled(plan))
 }
 
 pub fn record(edit state: State, tx: Tx, id: Str, step: Step, at: Moment) {
   var changed = batch_to_change(state, tx, id)
-  recipe = state.recipes.get(changed.recipe) else panic("a recipe is never removed")
-  changed.record(step, at, tx.now, recipe)
-  state.batches.put(id, changed)
-  add_to_history(edit state, tx, id, :recorded(step, at))
+  changed.record(step, at, tx.now, recipe_of(state, changed))
+  save(edit state, tx, id, changed, :recorded(step, at))
+}
+
+pub fn cancel(edit state: State, tx: Tx, id: Str) {
+  var changed = batch_to_change(state, tx, id)
+  changed.cancel(tx.now)
+  save(edit state, tx, id, changed, :canceled)
 }
 
 fn batch_to_change(state: State, tx: Tx, id: Str) -> Batch {
@@ -53,18 +63,27 @@ fn batch_to_change(state: State, tx: Tx, id: Str) -> Batch {
   found
 }
 
-fn add_to_history(edit state: State, tx: Tx, id: Str, take event: Event) {
+// Every change to a batch ends here. Its new bookings are checked once it has replaced the old row,
+// so that a batch that moves doesn't compete with itself.
+fn save(edit state: State, tx: Tx, id: Str, saved: Batch, take event: Event) {
+  was = state.batches.get(id)
+  state.batches.put(id, saved)
+  if saved.new_booking(was, :rack) is some(booking) { check_room(state, :rack, booking) }
+  if saved.new_booking(was, :deck) is some(booking) { check_room(state, :deck, booking) }
   number = state.history.count_under(id)
   state.history.insert((id, number), Entry { by: tx.user_id, at: tx.now, event })
+}
+
+fn recipe_of(state: State, dough: Batch) -> Recipe {
+  state.recipes.get(dough.recipe) else panic("a recipe is never removed")
 }
 
 fn find_recipe(state: State, name: Str) -> Recipe {
   state.recipes.get(name) else fail error.bad_request("there's no such recipe", code: "no_recipe")
 }
 
-// Fails if there's no room for a booking of this batch, which `state` already counts.
-fn check_room(state: State, saved: Batch, kind: Kind) {
-  booking = saved.booking(kind) else return
+// Fails if there's no room for a booking, which `state` already counts.
+fn check_room(state: State, kind: Kind, booking: Booking) {
   key = station_key(kind, booking.station)
   capacity = state.capacities.get(key)
     else fail error.bad_request("there's no such {kind}", code: "no_{kind}")

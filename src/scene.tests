@@ -56,3 +56,9 @@ pub fn step(baker: TestClient, id: Str, name: Str, minutes: Int? = none) -> Repl
   if minutes is some(given) { body = body.put("at", at(given)) }
   baker.post("/batches/{id}/steps", body.finish())
 }
+
+pub fn replan(baker: TestClient, id: Str, plan_json: Str) -> Reply {
+  baker.put("/batches/{id}/plan", plan_json)
+}
+
+pub fn call_off(baker: TestClient, id: Str) -> Reply { baker.post("/batches/{id}/cancel", "") }

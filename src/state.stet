@@ -53,11 +53,7 @@ pub fn State.peak(self, kind: Kind, name: Str, from: Moment, until: Moment?) -> 
 
 // Whether a batch's booking is one that it already held, or else is within its station's capacity.
 fn State.has_room(self, was: Batch?, saved: Batch, kind: Kind) -> Bool {
-  booking = saved.booking(kind) else return true
-  if was is some(earlier) and earlier.booking(kind) == booking and earlier.trays == saved.trays {
-    return true
-  }
-
+  booking = saved.new_booking(was, kind) else return true
   capacity = @capacities.get(station_key(kind, booking.station)) else return false
   @peak(kind, booking.station, booking.window.start, booking.window.end).trays <= capacity
 }

@@ -40,7 +40,7 @@ pub data Recorded {
 
 fn show_recorded(progress: Progress) -> Recorded {
   match progress {
-    :planned => Recorded {}
+    :planned | :canceled => Recorded {}
     :proofing(rise) => Recorded { start_proof: rise.started }
     :proofed(rise, end_proof) => Recorded { start_proof: rise.started, end_proof }
     :baking(rise, end_proof, start_bake) => Recorded {
@@ -65,6 +65,7 @@ fn status(shown: Batch, now: Moment) -> Str {
     :proofed(_, _) => "proofed"
     :baking(_, _, _) => "baking"
     :baked(_, _, _, _) => "baked"
+    :canceled => "canceled"
   }
 }
 
@@ -107,6 +108,8 @@ pub fn show_entry(entry: Entry) -> EntryView {
   Entry { by, at, event } = entry
   match event {
     :booked(plan) => EntryView { by, at, event: "booked", plan: show_plan(plan) }
+    :rescheduled(plan) => EntryView { by, at, event: "rescheduled", plan: show_plan(plan) }
+    :canceled => EntryView { by, at, event: "canceled" }
     :recorded(step, happened_at) => EntryView { by, at, event: step.name, happened_at }
   }
 }
