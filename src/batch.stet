@@ -20,7 +20,13 @@ pub type Progress =
   | proofed(rise: Rise, off_rack: Moment)
   | baking(rise: Rise, off_rack: Moment, into_oven: Moment)
   | baked(rise: Rise, off_rack: Moment, into_oven: Moment, out_of_oven: Moment)
+  | reworking  // It has no bookings until it's given a new plan.
+  | discarded
   | canceled
+
+pub type Verdict = bake | rework | discard
+pub type Note = Text where it.size <= 2_000, "can have at most 2,000 bytes"
+pub data Decision { verdict: Verdict, lead: Text, at: Moment, note: Note }
 
 pub type Batch {
   pub readonly baker: Text,
@@ -28,6 +34,7 @@ pub type Batch {
   pub readonly trays: Trays,
   pub readonly plan: Plan,
   pub readonly progress: Progress = :planned,
+  pub readonly decision: Decision? = none,  // The latest one. The history has them all.
 }
 
 pub Batch is store.Row
@@ -41,7 +48,7 @@ pub fn Batch.booking(self, kind: Kind) -> Booking? {
   is_needed = match @progress {
     :planned | :proofing(_) => true
     :proofed(_, _) | :baking(_, _, _) => kind is :deck
-    :baked(_, _, _, _) | :canceled => false
+    :baked(_, _, _, _) | :reworking | :discarded | :canceled => false
   }
 
   if is_needed { @plan.booking(kind) } else { none }
@@ -58,21 +65,27 @@ pub fn Batch.new_booking(self, was: Batch?, kind: Kind) -> Booking? {
 pub fn Batch.rising(self) -> Rise? {
   match @progress {
     :proofing(rise) | :proofed(rise, _) => rise
-    :planned | :baking(_, _, _) | :baked(_, _, _, _) | :canceled => none
+    :planned | :baking(_, _, _) | :baked(_, _, _, _) | :reworking | :discarded | :canceled => none
   }
 }
 
-// Whether the dough has risen too long, or had when it went into the oven.
+// Whether the dough has risen too long, or had when it went into the oven or a lead turned it down.
 pub fn Batch.is_overproofed(self, now: Moment) -> Bool {
   match @progress {
     :proofing(rise) | :proofed(rise, _) => rise.is_over(now)
     :baking(rise, _, into_oven) | :baked(rise, _, into_oven, _) => rise.is_over(into_oven)
+    :reworking | :discarded => true
     :planned | :canceled => false
   }
 }
 
+// Any later decision replaces this one, so it never carries over to a reworked batch.
+pub fn Batch.is_approved(self) -> Bool { @decision is some(decided) and decided.verdict is :bake }
+
 // The moment after which the batch has to wait for a lead, if there is one.
-pub fn Batch.held_after(self) -> Moment? { @rising()?.deadline() }
+pub fn Batch.held_after(self) -> Moment? {
+  if @is_approved() { none } else { @rising()?.deadline() }
+}
 
 pub fn Batch.is_held(self, now: Moment) -> Bool { @held_after() is some(moment) and now > moment }
 
@@ -86,13 +99,26 @@ pub fn Batch.record(edit self, step: Step, at: Moment, now: Moment, recipe: Reci
   if step is :start_bake and @is_held(now) { fail needs_decision() }
 
   @progress = match (step, @progress) {
-    (:start_proof, :planned) => :proofing(Rise { started: at, limit: recipe.max_proof })
+    (:start_proof, :planned) => {
+      @check_after_decision(at)
+      :proofing(Rise { started: at, limit: recipe.max_proof })
+    }
+
     (:end_proof, :proofing(rise)) => :proofed(rise, not_before(rise.started, at))
-    (:start_bake, :proofed(rise, off_rack)) => :baking(rise, off_rack, not_before(off_rack, at))
+    (:start_bake, :proofed(rise, off_rack)) => {
+      if rise.is_over(at) { @check_after_decision(at) }
+      :baking(rise, off_rack, not_before(off_rack, at))
+    }
+
     (:end_bake, :baking(rise, off_rack, into_oven)) =>
       :baked(rise, off_rack, into_oven, not_before(into_oven, at))
     else => fail error.conflict("{step} isn't this batch's next step", code: "wrong_step")
   }
+}
+
+// A step that needed a lead's decision can't have been taken before that was made.
+fn Batch.check_after_decision(self, at: Moment) {
+  if @decision is some(decided) { _ = not_before(decided.at, at) }
 }
 
 fn not_before(earliest: Moment, at: Moment) -> Moment {
@@ -106,7 +132,7 @@ fn not_before(earliest: Moment, at: Moment) -> Moment {
 // Replaces the plan. Whether its stations have room is for the caller to check.
 pub fn Batch.reschedule(edit self, take plan: Plan, now: Moment, recipe: Recipe) {
   match @progress {
-    :planned => {
+    :planned | :reworking => {
       plan.rack.check_start(@booking(:rack), now)
       plan.check_order()
       plan.check_limits(recipe)
@@ -122,29 +148,53 @@ pub fn Batch.reschedule(edit self, take plan: Plan, now: Moment, recipe: Recipe)
       fail error.conflict("the proof has ended, so its booking can't change", code: "too_late")
     }
 
-    :baked(_, _, _, _) | :canceled => fail error.conflict("this batch is over", code: "too_late")
+    :baked(_, _, _, _) | :discarded | :canceled =>
+      fail error.conflict("this batch is over", code: "too_late")
   }
 
   plan.deck.check_start(@booking(:deck), now)
   @plan = plan
+  if @progress is :reworking { @progress = :planned }
 }
 
 pub fn Batch.cancel(edit self, now: Moment) {
   match @progress {
-    :planned => {}
+    :planned | :reworking => {}
     :proofing(rise) | :proofed(rise, _) => if rise.is_over(now) { fail needs_decision() }
-    :baking(_, _, _) | :baked(_, _, _, _) | :canceled =>
+    :baking(_, _, _) | :baked(_, _, _, _) | :discarded | :canceled =>
       fail error.conflict("this batch is in the oven, or is over", code: "too_late")
   }
 
   @progress = :canceled
 }
 
+// A lead who has said to bake the dough may still rework or discard it, until it's in the oven.
+pub fn Batch.decide(edit self, take decision: Decision) {
+  if not (@rising() is some(rise) and rise.is_over(decision.at)) {
+    fail error.conflict("this batch has no overproofed dough to decide about", code: "not_held")
+  }
+
+  match decision.verdict {
+    :bake => if @is_approved() {
+      fail error.conflict("a lead has already decided to bake this", code: "already_approved")
+    }
+    :rework => @progress = :reworking
+    :discard => @progress = :discarded
+  }
+
+  @decision = decision
+}
+
 fn needs_decision() -> error.Error {
   error.conflict("this dough has overproofed, so a lead has to decide", code: "overproofed")
 }
 
-pub type Event = booked(Plan) | rescheduled(Plan) | recorded(Step, Moment) | canceled
+pub type Event =
+  | booked(Plan)
+  | rescheduled(Plan)
+  | recorded(Step, Moment)
+  | decided(Verdict, Note)
+  | canceled
 
 // A line of a batch's history. `at` is when the service was told.
 pub data Entry { by: Text, at: Moment, event: Event }

@@ -1,10 +1,10 @@
 // The routes for batches.
 import error
 import json { Json }
-import server/http { Created, Reply, Request, Response, SignedIn }
+import server/http { Created, Reply, Request, Response, SignedIn, Staff }
 import server/verbs { Verbs }
 import ./api { Listing, PageSize, Paging }
-import ./batch { Step }
+import ./batch { Note, Step, Verdict }
 import ./kitchen { Name }
 import ./planner
 import ./schedule { Trays }
@@ -20,6 +20,7 @@ pub fn add_routes(edit router: http.Router<Text>) {
   router.write("POST /batches/:id/steps", record)
   router.write("PUT /batches/:id/plan", reschedule)
   router.write("POST /batches/:id/cancel", cancel)
+  router.write("POST /batches/:id/decisions", decide)
 }
 
 fn view(state: State, id: Str, now: Moment) -> BatchView {
@@ -100,6 +101,15 @@ fn reschedule(caller: SignedIn<Text>, request: Request, id: Str, sent: PlanView)
 fn cancel(caller: SignedIn<Text>, request: Request, id: Str) -> Response {
   database.write(request, caller, (state, tx) => {
     planner.cancel(edit state, tx, id)
+    http.json_of(200, view(state, id, tx.now))
+  })
+}
+
+data NewDecision is Json { verdict: Verdict, note: Note = "" }
+
+fn decide(lead: Staff<Text>, request: Request, id: Str, new: NewDecision) -> Response {
+  database.write(request, lead, (state, tx) => {
+    planner.decide(edit state, tx, id, new.verdict, new.note)
     http.json_of(200, view(state, id, tx.now))
   })
 }

@@ -2,7 +2,9 @@
 import tasks
 import server/scenarios { move_clock }
 import ./main
-import ./scene { at, book, capacity, outcome, limits, person, plan, replan, step, call_off }
+import ./scene {
+  at, book, capacity, outcome, limits, person, plan, replan, step, call_off, rule_on,
+}
 
 with scenarios
 
@@ -207,5 +209,86 @@ test "canceling gives up both stations, but isn't a way around a lead" {
     move_clock(2h)
     expect outcome(call_off(ann, forgotten)) == "409 overproofed"
     expect replan(ann, forgotten, plan((120, 180), (180, 210))).text_at("status") == "held"
+  })
+}
+
+// Ann's rye left its rack at 10:00, and it's now 10:40.
+fn held_rye() -> Text {
+  id = start_rye()
+  move_clock(100m)
+  expect step(person("ann"), id, "end_proof", 60).text_at("status") == "held"
+  id
+}
+
+test "a lead lets overproofed dough be baked, and the decision is kept with their name" {
+  in_kitchen(() => {
+    (ann, lea, id) = (person("ann"), person("lea"), held_rye())
+    expect rule_on(ann, id, "bake").status() == 403
+    expect rule_on(lea, id, "bake", "still has spring").text_at("status") == "proofed"
+    expect outcome(rule_on(person("max"), id, "bake")) == "409 already_approved"
+    expect lea.get("/batches/held").int_at("items.size") == 0
+
+    expect outcome(step(ann, id, "start_bake", 95)) == "409 too_early"
+    baking = step(ann, id, "start_bake")
+    expect baking.json_at("overproofed") == "true" and baking.text_at("decision.lead") == "lea"
+    expect outcome(rule_on(lea, id, "discard")) == "409 not_held"
+    history = ann.get("/batches/{id}/history")
+    expect history.text_at("items.3.by") == "lea" and history.text_at("items.3.verdict") == "bake"
+    expect history.text_at("items.3.note") == "still has spring"
+  })
+}
+
+test "a bake that began in time but is recorded late gets its true time, once a lead agrees" {
+  in_kitchen(() => {
+    id = held_rye()
+    _ = rule_on(person("lea"), id, "bake")
+    expect step(person("ann"), id, "start_bake", 65).json_at("overproofed") == "false"
+  })
+}
+
+test "dough can't be approved before it has overproofed" {
+  in_kitchen(() => {
+    expect outcome(rule_on(person("lea"), start_rye(), "bake")) == "409 not_held"
+  })
+}
+
+test "reworked dough needs a new plan, and an earlier approval doesn't cover its second rise" {
+  in_kitchen(() => {
+    (ann, id) = (person("ann"), held_rye())
+    _ = rule_on(person("lea"), id, "bake")
+    expect rule_on(person("max"), id, "rework").text_at("status") == "reworking"
+    expect ann.get("/decks/d1").int_at("bookings.size") == 0
+    expect outcome(step(ann, id, "start_proof")) == "409 wrong_step"
+    expect outcome(replan(ann, id, plan((0, 60), (60, 90)))) == "400 in_the_past"
+    expect replan(ann, id, plan((100, 160), (160, 190))).text_at("status") == "planned"
+    expect outcome(step(ann, id, "start_proof", 99)) == "409 too_early"
+    expect step(ann, id, "start_proof").json_at("overproofed") == "false"
+
+    move_clock(91m)
+    _ = step(ann, id, "end_proof")
+    expect outcome(step(ann, id, "start_bake")) == "409 overproofed"
+    history = ann.get("/batches/{id}/history")
+    expect history.text_at("items.3.by") == "lea" and history.text_at("items.4.by") == "max"
+  })
+}
+
+test "when one lead discards dough as another approves it, it's either baked or thrown out" {
+  in_kitchen(() => {
+    id = held_rye()
+    statuses = simulate(only: [], () => tasks.map_index(3, i => match i {
+      0 => rule_on(person("lea"), id, "bake").status()
+      1 => step(person("ann"), id, "start_bake").status()
+      else => rule_on(person("max"), id, "discard").status()
+    }))
+
+    ended = person("ann").get("/batches/{id}")
+    if statuses[1] == 200 {
+      expect statuses == [200, 200, 409] and ended.text_at("decision.lead") == "lea"
+      expect ended.text_at("status") == "baking"
+    } else {
+      expect statuses[1..] == [409, 200] and ended.text_at("decision.lead") == "max"
+      expect ended.text_at("status") == "discarded"
+      expect person("ann").get("/decks/d1").int_at("bookings.size") == 0
+    }
   })
 }

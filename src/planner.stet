@@ -3,7 +3,7 @@
 import error
 import server/saved_state { Tx }
 import ./access
-import ./batch { Batch, Entry, Event, Step }
+import ./batch { Batch, Decision, Entry, Event, Note, Step, Verdict }
 import ./kitchen { Capacity, Kind, Name, Recipe, station_key }
 import ./plan { Booking, Plan }
 import ./schedule { Trays }
@@ -52,6 +52,12 @@ pub fn cancel(edit state: State, tx: Tx, id: Str) {
   var changed = batch_to_change(state, tx, id)
   changed.cancel(tx.now)
   save(edit state, tx, id, changed, :canceled)
+}
+
+pub fn decide(edit state: State, tx: Tx, id: Str, verdict: Verdict, note: Note) {
+  var changed = batch_to_change(state, tx, id)
+  changed.decide(Decision { verdict, lead: tx.user_id, at: tx.now, note })
+  save(edit state, tx, id, changed, :decided(verdict, note))
 }
 
 fn batch_to_change(state: State, tx: Tx, id: Str) -> Batch {

@@ -62,3 +62,8 @@ pub fn replan(baker: TestClient, id: Str, plan_json: Str) -> Reply {
 }
 
 pub fn call_off(baker: TestClient, id: Str) -> Reply { baker.post("/batches/{id}/cancel", "") }
+
+pub fn rule_on(lead: TestClient, id: Str, verdict: Str, note: Str = "") -> Reply {
+  body = json.object().put("verdict", verdict).put("note", note).finish()
+  lead.post("/batches/{id}/decisions", body)
+}

@@ -58,6 +58,14 @@ fn State.has_room(self, was: Batch?, saved: Batch, kind: Kind) -> Bool {
   @peak(kind, booking.station, booking.window.start, booking.window.end).trays <= capacity
 }
 
+// Whether the batch's decision is one that a lead is making in this change.
+fn is_decided_in(tx: Tx, row: Batch) -> Bool {
+  access.is_lead(tx.role)
+    and row.decision is some(decided)
+    and decided.lead == tx.user_id
+    and decided.at == tx.now
+}
+
 pub State is saved_state.Stored {
   // This runs after every change, whichever route made it. If a rule is broken, nothing is saved.
   fn rules(before: State, after: State, edit tx: Tx) {
@@ -94,10 +102,16 @@ pub State is saved_state.Stored {
 
     stays_held = batches.all_changes(before.batches, (_, was, saved) => {
       not (was is some(earlier) and earlier.is_held(tx.now))
-        or (saved is some(row) and row.is_held(tx.now))
+        or (saved is some(row) and (row.is_held(tx.now) or is_decided_in(tx, row)))
     })
 
     tx.guard_rule("a held batch stays held until a lead decides", stays_held)
+
+    leads_decide = batches.all_changes(before.batches, (_, was, saved) => {
+      saved?.decision == was?.decision or (saved is some(row) and is_decided_in(tx, row))
+    })
+
+    tx.guard_rule("only a lead decides, and under their own name", leads_decide)
 
     is_recorded = batches.all_changes(before.batches, (id, _, _) => {
       history.count_under(id) > before.history.count_under(id)

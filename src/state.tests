@@ -112,3 +112,24 @@ test "nobody resets a held batch's clock without a decision" {
     ) == "a held batch stays held until a lead decides"
   }
 }
+
+fn approve(edit state: State, who: Str, under_name: Str) {
+  var held = state.batches.get("a") else panic("there's no such batch")
+  held.decide(batch.Decision { verdict: :bake, lead: under_name, at: Moment.epoch(), note: "" })
+  save(edit state, who, "a", held)
+}
+
+test "only a lead decides, and under their own name" {
+  held = kitchen_with_held_batch()
+  expect broken_rule(held, "lea", state => approve(edit state, "lea", "lea")) is none
+  for (who, under_name) in [("ann", "ann"), ("ann", "lea"), ("lea", "max")] {
+    expect broken_rule(held, who, state => approve(edit state, who, under_name))
+      == "a held batch stays held until a lead decides"
+  }
+
+  // Nor can a decision be erased once the batch is no longer held.
+  var approved = kitchen_with_held_batch()
+  approve(edit approved, "lea", "lea")
+  expect broken_rule(approved, "ann", state => save(edit state, "ann", "a", dough(4)))
+    == "only a lead decides, and under their own name"
+}

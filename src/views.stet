@@ -1,7 +1,7 @@
 // Plans and batches as JSON. These have their own types, so that the stored ones can change.
 import error
 import json { Json }
-import ./batch { Batch, Entry, Progress }
+import ./batch { Batch, Entry, Progress, Verdict }
 import ./kitchen { Name }
 import ./plan { Booking, Plan }
 import ./schedule { Window }
@@ -40,7 +40,7 @@ pub data Recorded {
 
 fn show_recorded(progress: Progress) -> Recorded {
   match progress {
-    :planned | :canceled => Recorded {}
+    :planned | :reworking | :discarded | :canceled => Recorded {}
     :proofing(rise) => Recorded { start_proof: rise.started }
     :proofed(rise, end_proof) => Recorded { start_proof: rise.started, end_proof }
     :baking(rise, end_proof, start_bake) => Recorded {
@@ -65,9 +65,13 @@ fn status(shown: Batch, now: Moment) -> Str {
     :proofed(_, _) => "proofed"
     :baking(_, _, _) => "baking"
     :baked(_, _, _, _) => "baked"
+    :reworking => "reworking"
+    :discarded => "discarded"
     :canceled => "canceled"
   }
 }
+
+pub data DecisionView { verdict: Verdict, lead: Text, at: Moment, note: Text }
 
 pub data BatchView is Json {
   id: Text,
@@ -79,6 +83,7 @@ pub data BatchView is Json {
   bake_by: Moment?,
   plan: PlanView,
   recorded: Recorded,
+  decision: DecisionView?,
 }
 
 pub fn show_batch(id: Str, shown: Batch, now: Moment) -> BatchView {
@@ -92,6 +97,14 @@ pub fn show_batch(id: Str, shown: Batch, now: Moment) -> BatchView {
     bake_by: shown.rising()?.deadline(),
     plan: show_plan(shown.plan),
     recorded: show_recorded(shown.progress),
+    decision: shown.decision.map(decided => {
+      DecisionView {
+        verdict: decided.verdict,
+        lead: decided.lead,
+        at: decided.at,
+        note: decided.note,
+      }
+    }),
   }
 }
 
@@ -102,6 +115,8 @@ pub data EntryView is Json {
   event: Text,
   plan: PlanView? = none,
   happened_at: Moment? = none,
+  verdict: Verdict? = none,
+  note: Text? = none,
 }
 
 pub fn show_entry(entry: Entry) -> EntryView {
@@ -109,6 +124,7 @@ pub fn show_entry(entry: Entry) -> EntryView {
   match event {
     :booked(plan) => EntryView { by, at, event: "booked", plan: show_plan(plan) }
     :rescheduled(plan) => EntryView { by, at, event: "rescheduled", plan: show_plan(plan) }
+    :decided(verdict, note) => EntryView { by, at, event: "decided", verdict, note }
     :canceled => EntryView { by, at, event: "canceled" }
     :recorded(step, happened_at) => EntryView { by, at, event: step.name, happened_at }
   }
