@@ -1,6 +1,9 @@
 // Scenes, which call the real server as its users would.
+import tasks
+import server/access_test { Customer }
+import server/request_search
 import server/scenarios { anonymous, start_command }
-import ./scene { capacity, limits, person }
+import ./scene { book, capacity, limits, person, plan, replan, rule_on, step }
 
 with scenarios
 
@@ -57,4 +60,80 @@ test "the server won't start if a baker has a lead's token" {
   scenarios.run(main, autostart: false, settings: same, () => {
     expect start_command("").wait_for_exit(5s) == 2
   })
+}
+
+fn book_once(i: Int) -> scenarios.Reply {
+  book(person("ann").with_header("idempotency-key", "key-{i}"), 3, plan((0, 60), (60, 90)))
+}
+
+// The deck has room for two of these three.
+test "whatever fails, a confirmed batch keeps both stages, and a retry doesn't book it twice" {
+  set_time_limit(5m)
+  with_server(() => {
+    scene.set_up_kitchen()
+    ann = person("ann")
+    replies = simulate(() => tasks.map_index(3, i => book_once(i)))
+    (rack, deck) = (ann.get("/racks/r1"), ann.get("/decks/d1"))
+    expect rack.int_at("bookings.size") == deck.int_at("bookings.size")
+    for reply in replies {
+      if reply.end is :status(201) {
+        id = reply.text_at("id")
+        expect rack.contains(id) and deck.contains(id)
+        expect ann.get("/batches/{id}/history").int_at("items.size") == 1
+      }
+    }
+
+    expect [0, 1, 2].map(i => book_once(i).status()).sorted() == [201, 201, 409]
+    expect ann.get("/batches").int_at("items.size") == 2
+  })
+}
+
+// Books a batch that began to rise at 07:00, so it's held at once.
+fn held_batch(baker: scenarios.TestClient) -> Text {
+  id = book(baker, 1, plan((0, 60), (60, 90))).text_at("id")
+  expect step(baker, id, "start_proof", -120).text_at("status") == "held"
+  id
+}
+
+test "whatever fails, a decision is saved along with its effect and its history, or not at all" {
+  set_time_limit(5m)
+  with_server(() => {
+    scene.set_up_kitchen()
+    (ann, lea) = (person("ann"), person("lea"))
+    id = held_batch(ann)
+    reply = simulate(() => rule_on(lea, id, "discard"))
+    found = (
+      ann.get("/batches/{id}").text_at("status"),
+      ann.get("/decks/d1").int_at("bookings.size"),
+      ann.get("/batches/{id}/history").int_at("items.size"),
+    )
+
+    expect found == ("discarded", 0, 3)
+      or (found == ("held", 1, 2) and reply.end is not :status(200))
+  })
+}
+
+// The two tests below find each route by themselves, and copy the requests that are sent here.
+// There's one kitchen, so their two "customers" are two of its bakers.
+fn set_up_baker(name: Str) -> Customer {
+  scene.set_up_kitchen()
+  (lea, baker) = (person("lea"), person(if name == access_test.names[0] { "ann" } else { "bo" }))
+  _ = scene.call_off(baker, book(baker, 1, plan((0, 60), (60, 90))).text_at("id"))
+  (reworked, approved) = (held_batch(baker), held_batch(baker))
+  _ = rule_on(lea, reworked, "rework", name)
+  _ = replan(baker, reworked, plan((30, 90), (90, 120)))
+  _ = rule_on(lea, approved, "bake", name)
+  for each_step in ["end_proof", "start_bake", "end_bake"] { _ = step(baker, approved, each_step) }
+  _ = held_batch(baker)
+  leads_only = "PUT POST /racks/* /decks/* /recipes/* /batches/:id/decisions"
+  Customer { people: [lea, baker], refused: [(baker, leads_only)] }
+}
+
+test "a stranger gets nothing, and a baker can't use a lead's routes" {
+  set_time_limit(5m)
+  access_test.run(with_server, set_up_baker, [:shared("/*")])
+}
+
+test "no sequence of requests breaks a rule, panics or gets a 500" (seed: request_search.Seed) {
+  request_search.run(with_server, seed, set_up_baker)
 }
