@@ -32,7 +32,8 @@ data NewBatch is Json { recipe: Name, trays: Trays, plan: PlanView }
 fn add(caller: SignedIn<Text>, request: Request, new: NewBatch) -> Response {
   plan = views.read_plan(new.plan)
   database.write(request, caller, (state, tx) => {
-    id = planner.add_batch(edit state, edit tx, new.recipe, new.trays, plan)
+    id = tx.new_id()
+    planner.add_batch(edit state, tx, id, new.recipe, new.trays, plan)
     Created(view(state, id, tx.now)).respond()
   })
 }

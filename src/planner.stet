@@ -24,16 +24,15 @@ pub fn set_capacity(edit state: State, now: Moment, kind: Kind, name: Name, capa
   state.capacities.put(station_key(kind, name), capacity)
 }
 
-// Books both stages of a new batch, and returns its id.
-pub fn add_batch(edit state: State, edit tx: Tx, recipe: Name, trays: Trays, plan: Plan) -> Text {
+// Books both stages of a new batch.
+pub fn add_batch(edit state: State, tx: Tx, id: Str, recipe: Name, trays: Trays, plan: Plan) {
+  require not state.batches.has(id)
+
   limits = find_recipe(state, recipe)
   plan.rack.check_start(none, tx.now)
   plan.check_order()
   plan.check_limits(limits)
-  id = tx.new_id()
-  if state.batches.has(id) { panic("a new id is never in use") }
   save(edit state, tx, id, Batch(tx.user_id, recipe, trays, plan), :booked(plan))
-  id
 }
 
 pub fn reschedule(edit state: State, tx: Tx, id: Str, plan: Plan) {
