@@ -36,6 +36,19 @@ pub type Batch {
   pub readonly progress: Progress = :planned,
   pub readonly decision: Decision? = none,  // The latest one. The history has them all.
 }
+  // Dough that went into the oven was within its limit then, or a lead had already said to bake it.
+  claim if @progress is :baking(rise, _, into_oven) | :baked(rise, _, into_oven, _) {
+    not is_too_long(rise, into_oven)
+      or (@decision is some(decided) and decided.verdict is :bake and decided.at <= into_oven)
+  }
+
+  // No dough starts to rise with an approval in hand.
+  claim if @progress is :planned | :reworking { @decision?.verdict != some(:bake) }
+
+// What overproofed means, in microseconds, apart from how the code works it out.
+spec fn is_too_long(rise: Rise, until: Moment) -> Bool {
+  until.micros() - rise.started.micros() > rise.limit * 60_000_000
+}
 
 pub Batch is store.Row
 
@@ -69,6 +82,14 @@ pub fn Batch.rising(self) -> Rise? {
   }
 }
 
+// The batch's latest rise, unless that came to nothing.
+pub fn Batch.rise(self) -> Rise? {
+  match @progress {
+    :baking(rise, _, _) | :baked(rise, _, _, _) => rise
+    else => @rising()
+  }
+}
+
 // Whether the dough has risen too long, or had when it went into the oven or a lead turned it down.
 pub fn Batch.is_overproofed(self, now: Moment) -> Bool {
   match @progress {
@@ -80,19 +101,35 @@ pub fn Batch.is_overproofed(self, now: Moment) -> Bool {
 }
 
 // Any later decision replaces this one, so it never carries over to a reworked batch.
-pub fn Batch.is_approved(self) -> Bool { @decision is some(decided) and decided.verdict is :bake }
+fn Batch.is_approved(self) -> Bool { @decision is some(decided) and decided.verdict is :bake }
 
 // The moment after which the batch has to wait for a lead, if there is one.
 pub fn Batch.held_after(self) -> Moment? {
   if @is_approved() { none } else { @rising()?.deadline() }
 }
 
-pub fn Batch.is_held(self, now: Moment) -> Bool { @held_after() is some(moment) and now > moment }
+pub fn Batch.is_held(self, now: Moment) -> Bool {
+  claim result
+    == (@progress is :proofing(rise) | :proofed(rise, _)
+      and is_too_long(rise, now)
+      and @decision?.verdict != some(:bake))
+
+  @held_after() is some(moment) and now > moment
+}
 
 pub type Step = start_proof | end_proof | start_bake | end_bake
 
 // Records that a step was taken at `at`, which may be earlier than `now`.
 pub fn Batch.record(edit self, step: Step, at: Moment, now: Moment, recipe: Recipe) {
+  claim if succeeds and step is :start_proof {
+    @progress == :proofing(Rise { started: at, limit: recipe.max_proof })
+  }
+
+  // Dough that's off its rack and within its limit can always go in.
+  claim if step is :start_bake and old @progress is :proofed(rise, off_rack) {
+    if off_rack <= at <= now and not is_too_long(rise, now) { succeeds }
+  }
+
   error.check(at <= now, "a step can't be recorded before it happens", code: "in_the_future")
 
   // This goes by `now` and not by `at`, so that giving an earlier time can't get around a lead.

@@ -74,10 +74,12 @@ pub State is saved_state.Stored {
     is_lead = access.is_lead(tx.role)
 
     leads_set_recipes = recipes.all_changes(before.recipes, (_, _, _) => is_lead)
-    tx.guard_rule("only a lead sets a recipe's limits", leads_set_recipes)
+    kept_leads_set_recipes = tx.keeps_rule("only a lead sets a recipe's limits", leads_set_recipes)
+    proved require kept_leads_set_recipes
 
     leads_set_capacities = capacities.all_changes(before.capacities, (_, _, _) => is_lead)
-    tx.guard_rule("only a lead sets a capacity", leads_set_capacities)
+    kept_leads_set_capacities = tx.keeps_rule("only a lead sets a capacity", leads_set_capacities)
+    proved require kept_leads_set_capacities
 
     bookings_fit = batches.all_changes(before.batches, (_, was, saved) => {
       saved is some(row) and after.has_room(was, row, :rack) and after.has_room(was, row, :deck)
@@ -98,31 +100,47 @@ pub State is saved_state.Stored {
       none => saved?.baker == tx.user_id
     })
 
-    tx.guard_rule("a batch stays its baker's, and only they or a lead change it", in_right_hands)
+    kept_in_right_hands =
+      tx.keeps_rule("a batch stays its baker's, and only they or a lead change it", in_right_hands)
+    proved require kept_in_right_hands
 
     stays_held = batches.all_changes(before.batches, (_, was, saved) => {
       not (was is some(earlier) and earlier.is_held(tx.now))
         or (saved is some(row) and (row.is_held(tx.now) or is_decided_in(tx, row)))
     })
 
-    tx.guard_rule("a held batch stays held until a lead decides", stays_held)
+    kept_stays_held = tx.keeps_rule("a held batch stays held until a lead decides", stays_held)
+    proved require kept_stays_held
 
     leads_decide = batches.all_changes(before.batches, (_, was, saved) => {
       saved?.decision == was?.decision or (saved is some(row) and is_decided_in(tx, row))
     })
 
-    tx.guard_rule("only a lead decides, and under their own name", leads_decide)
+    kept_leads_decide = tx.keeps_rule("only a lead decides, and under their own name", leads_decide)
+    proved require kept_leads_decide
+
+    rise_is_fixed = batches.all_changes(before.batches, (_, was, saved) => {
+      was?.rise() is none
+        or saved?.rise() == was?.rise()
+        or (saved is some(row) and (row.progress is :canceled or is_decided_in(tx, row)))
+    })
+
+    kept_rise_is_fixed = tx.keeps_rule("only a lead's decision restarts a rise", rise_is_fixed)
+    proved require kept_rise_is_fixed
 
     is_recorded = batches.all_changes(before.batches, (id, _, _) => {
       history.count_under(id) > before.history.count_under(id)
     })
 
-    tx.guard_rule("each change to a batch is in its history", is_recorded)
+    kept_is_recorded = tx.keeps_rule("each change to a batch is in its history", is_recorded)
+    proved require kept_is_recorded
 
     only_grows = history.all_changes(before.history, (_, was, saved) => {
       was is none and saved is some(entry) and entry.by == tx.user_id and entry.at == tx.now
     })
 
-    tx.guard_rule("history is only added to, with the true name and time", only_grows)
+    kept_only_grows =
+      tx.keeps_rule("history is only added to, with the true name and time", only_grows)
+    proved require kept_only_grows
   }
 }

@@ -133,3 +133,12 @@ test "only a lead decides, and under their own name" {
   expect broken_rule(approved, "ann", state => save(edit state, "ann", "a", dough(4)))
     == "only a lead decides, and under their own name"
 }
+
+test "a baker can't restart a rise just before its limit" {
+  var state = busy_kitchen(), rising = dough(4), restarted = dough(4)
+  rising.record(:start_proof, Moment.epoch() - 89m, Moment.epoch(), rye)
+  restarted.record(:start_proof, Moment.epoch(), Moment.epoch(), rye)
+  save(edit state, "ann", "a", rising)
+  expect broken_rule(state, "ann", after => save(edit after, "ann", "a", restarted))
+    == "only a lead's decision restarts a rise"
+}
