@@ -89,6 +89,17 @@ fn find_recipe(state: State, name: Str) -> Recipe {
 
 // Fails if there's no room for a booking, which `state` already counts.
 fn check_room(state: State, kind: Kind, booking: Booking) {
+  // Room that's free is only refused by the quota.
+  claim if state.capacities.has(station_key(kind, booking.station))
+      and state.batches.count_by(it => it.station, station_key(kind, booking.station))
+        <= max_open_bookings {
+    succeeds == every at: Moment {
+      if booking.window.start <= at < booking.window.end {
+        state.booked(kind, booking.station, at) <= state.capacity(kind, booking.station)
+      }
+    }
+  }
+
   key = station_key(kind, booking.station)
   capacity = state.capacities.get(key)
     else fail error.bad_request("there's no such {kind}", code: "no_{kind}")

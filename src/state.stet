@@ -1,4 +1,6 @@
 // The stored data, and the rules that every change to it has to pass.
+part occupancy
+
 import server/saved_state { Tx }
 import server/store
 import ./access
@@ -32,24 +34,6 @@ pub type State {
 pub State is store.Tables
 
 pub const database = saved_state.Database<State>.new()
-
-fn State.holds(self, kind: Kind, name: Str) -> List<Hold> {
-  var holds = List<Hold>()
-  for row in @batches.all_with_key(it => it.station, station_key(kind, name)) {
-    holder = row.value()
-    booking = holder.booking(kind) else panic("the index only has batches that hold a booking")
-    holds.push(Hold { window: booking.window, trays: holder.trays })
-  }
-
-  holds
-}
-
-// A station's fullest moment that's at or after `from`, and before `until` if there is one.
-pub fn State.peak(self, kind: Kind, name: Str, from: Moment, until: Moment?) -> Peak {
-  require schedule.is_before(from, until)
-
-  schedule.peak(@holds(kind, name), from, until)
-}
 
 // Whether a batch's booking is one that it already held, or else is within its station's capacity.
 fn State.has_room(self, was: Batch?, saved: Batch, kind: Kind) -> Bool {
@@ -94,6 +78,11 @@ pub State is saved_state.Stored {
     })
 
     tx.guard_rule("a station is kept, with room for what's booked from now on", capacities_fit)
+
+    // A new kitchen fits, and every change keeps it so, even without the two guards above.
+    if not tx.skips_proof {
+      proved require if before.fits_from(tx.now) { after.fits_from(tx.now) }
+    }
 
     in_right_hands = batches.all_changes(before.batches, (_, was, saved) => match was {
       some(earlier) => access.may_change(tx, earlier) and saved?.baker == earlier.baker

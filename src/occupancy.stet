@@ -1,0 +1,100 @@
+// How many trays are booked on each station, and the proof that the index finds them all.
+part of state
+
+// The trays that one batch has booked on a station at one moment.
+spec fn trays_on(row: Batch, kind: Kind, name: Str, at: Moment) -> Int {
+  booking = row.booking(kind) else return 0
+  if booking.station == name and booking.window.start <= at < booking.window.end {
+    row.trays
+  } else {
+    0
+  }
+}
+
+// The same for every batch there is, whatever the index says.
+pub spec fn State.booked(self, kind: Kind, name: Str, at: Moment) -> Int {
+  @batches.sum(row => trays_on(row, kind, name, at))
+}
+
+// A station that was never set up holds nothing.
+pub spec fn State.capacity(self, kind: Kind, name: Str) -> Int {
+  @capacities.row(station_key(kind, name)) else 0
+}
+
+// No station is overbooked at any moment from `now` on. Earlier ones are left out, since a lead may
+// lower a capacity below what was once booked.
+pub spec fn State.fits_from(self, now: Moment) -> Bool {
+  every kind: Kind, name: Text, at: Moment {
+    if at >= now { @booked(kind, name, at) <= @capacity(kind, name) }
+  }
+}
+
+pub proof fn new_state_fits(now: Moment) { claim State {}.fits_from(now) }
+
+fn State.holds(self, kind: Kind, name: Str) -> List<Hold> {
+  claim every at: Moment { schedule.total(result, at) == @booked(kind, name, at) }
+
+  ids = @batches.all_with_key(it => it.station, station_key(kind, name)).keys()
+  var holds = List<Hold>()
+  for done, id in ids {
+    invariant every at: Moment {
+      schedule.total(holds, at) == sum_under(@batches.contents(), ids[..done], kind, name, at)
+    }
+
+    holder = @batches.get(id) else panic("the index only has batches that exist")
+    booking = holder.booking(kind) else panic("the index only has batches that hold a booking")
+    holds.push(Hold { window: booking.window, trays: holder.trays })
+  }
+
+  prove every at: Moment {
+    sum_under(@batches.contents(), ids, kind, name, at) == @booked(kind, name, at)
+  } by {
+    others_add_nothing(@batches.contents(), ids, kind, name, at)
+  }
+
+  holds
+}
+
+// The trays that the batches with these ids have booked on a station at one moment.
+spec fn sum_under(
+  rows: SpecMap<Text, Batch>,
+  ids: [Text],
+  kind: Kind,
+  name: Str,
+  at: Moment,
+) -> Int {
+  ids.sum(id => if rows.get(id) is some(row) { trays_on(row, kind, name, at) } else { 0 })
+}
+
+// A total over all of the rows only needs those that the index lists.
+proof fn others_add_nothing(
+  rows: SpecMap<Text, Batch>,
+  ids: [Text],
+  kind: Kind,
+  name: Str,
+  at: Moment,
+) {
+  require every i in 0..ids.size, j in 0..i { ids[i] != ids[j] }
+  require every id: Text {
+    if rows.get(id) is some(row) and not ids.has(id) { trays_on(row, kind, name, at) == 0 }
+  }
+
+  claim sum_under(rows, ids, kind, name, at)
+    == rows.entry_list().sum(entry => trays_on(entry.value, kind, name, at))
+
+  if ids.last() is some(last) {
+    others_add_nothing(rows.without(last), ids[..ids.size - 1], kind, name, at)
+  }
+}
+
+// A station's fullest moment that's at or after `from`, and before `until` if there is one.
+pub fn State.peak(self, kind: Kind, name: Str, from: Moment, until: Moment?) -> Peak {
+  require schedule.is_before(from, until)
+  claim from <= result.at and schedule.is_before(result.at, until)
+  claim result.trays == @booked(kind, name, result.at)
+  claim every at: Moment {
+    if from <= at and schedule.is_before(at, until) { @booked(kind, name, at) <= result.trays }
+  }
+
+  schedule.peak(@holds(kind, name), from, until)
+}
