@@ -86,7 +86,7 @@ data NewStep is Json { step: Step, at: Moment? }
 
 fn record(caller: SignedIn<Text>, request: Request, id: Str, new: NewStep) -> Response {
   database.write(request, caller, (state, tx) => {
-    planner.record(edit state, tx, id, new.step, new.at else tx.now)
+    planner.record(edit state, tx, id, new.step, api.valid_time(new.at else tx.now))
     http.json_of(200, view(state, id, tx.now))
   })
 }

@@ -292,3 +292,13 @@ test "when one lead discards dough as another approves it, it's either baked or 
     }
   })
 }
+
+test "a time that couldn't be shown as RFC 3339 is refused" {
+  in_kitchen(() => {
+    (ann, usual) = (person("ann"), plan((0, 60), (60, 90)))
+    expect book(ann, 1, usual.replace(at(90), "9999-12-31T23:59:59-23:00")).status() == 400
+    id = book(ann, 1, usual.replace(at(90), "9999-12-31T23:59:59Z")).text_at("id")
+    too_early = `{"step":"start_proof","at":"0000-01-01T00:00:00+23:00"}`
+    expect ann.post("/batches/{id}/steps", too_early).status() == 400
+  })
+}

@@ -1,6 +1,7 @@
 // Plans and batches as JSON. These have their own types, so that the stored ones can change.
 import error
 import json { Json }
+import ./api
 import ./batch { Batch, Entry, Progress, Verdict }
 import ./kitchen { Name }
 import ./plan { Booking, Plan }
@@ -19,7 +20,7 @@ pub fn read_plan(sent: PlanView) -> Plan {
 
 fn read_booking(station: Name, start: Moment, end: Moment) -> Booking {
   error.check(start < end, "a booking has to end after it starts", code: "out_of_order")
-  Booking { station, window: Window { start, end } }
+  Booking { station, window: Window { start: api.valid_time(start), end: api.valid_time(end) } }
 }
 
 fn show_plan(plan: Plan) -> PlanView {
