@@ -117,6 +117,13 @@ pub State is saved_state.Stored {
     kept_rise_is_fixed = tx.keeps_rule("only a lead's decision restarts a rise", rise_is_fixed)
     proved require kept_rise_is_fixed
 
+    end_is_final = batches.all_old_rows(before.batches, earlier => {
+      earlier.progress is not :baked(_, _, _, _) | :discarded | :canceled
+    })
+
+    kept_end_is_final = tx.keeps_rule("a batch that's over never changes", end_is_final)
+    proved require kept_end_is_final
+
     is_recorded = batches.all_changes(before.batches, (id, _, _) => {
       history.count_under(id) > before.history.count_under(id)
     })

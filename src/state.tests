@@ -142,3 +142,11 @@ test "a baker can't restart a rise just before its limit" {
   expect broken_rule(state, "ann", after => save(edit after, "ann", "a", restarted))
     == "only a lead's decision restarts a rise"
 }
+
+test "a canceled batch doesn't come back" {
+  var state = busy_kitchen(), canceled = dough(4)
+  canceled.cancel(Moment.epoch())
+  save(edit state, "ann", "a", canceled)
+  expect broken_rule(state, "lea", after => save(edit after, "lea", "a", dough(4)))
+    == "a batch that's over never changes"
+}
