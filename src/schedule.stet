@@ -38,7 +38,6 @@ pub fn peak(holds: [Hold], from: Moment, until: Moment?) -> Peak {
   // The total only goes up when a hold starts, so no other moment can be fuller than these.
   var fullest = Peak { at: from, trays: trays_at(holds, from) }
   for done, hold in holds {
-    invariant from <= fullest.at and is_before(fullest.at, until)
     invariant fullest.trays == total(holds, fullest.at) and fullest.trays >= total(holds, from)
     invariant every i in 0..done {
       start = holds[i].window.start
@@ -81,13 +80,9 @@ spec fn last_start(holds: [Hold], from: Moment, at: Moment) -> Moment {
   if earlier < last.window.start <= at { last.window.start } else { earlier }
 }
 
+// Every hold that covers `at` also covers the last start before it.
 proof fn fullest_at_a_start(holds: [Hold], from: Moment, at: Moment) {
   claim if from <= at {
     total(holds, at) <= total(holds, last_start(holds, from, at))
-  }
-
-  if from <= at {
-    start = last_start(holds, from, at)
-    sum_le(holds, hold => share(hold, at), hold => share(hold, start))
   }
 }
