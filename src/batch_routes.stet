@@ -33,6 +33,8 @@ fn add(caller: SignedIn<Text>, request: Request, new: NewBatch) -> Response {
   plan = views.read_plan(new.plan)
   database.write(request, caller, (state, tx) => {
     id = tx.new_id()
+
+    // allow(slow-guard): The guard is one lookup by key.
     planner.add_batch(edit state, tx, id, new.recipe, new.trays, plan)
     Created(view(state, id, tx.now)).respond()
   })
