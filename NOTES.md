@@ -20,3 +20,32 @@
    decision is kept with that lead's name.
 5. Nobody but me or a lead changes my batch.
 6. Whatever happened to a batch stays in its history, and what the service confirmed survives a crash.
+
+## Other rules
+- A booking includes its start and not its end, so one may start as another ends. Dough that has
+  risen for exactly its limit hasn't overproofed.
+- A new booking may start at most five minutes ago. A new plan may keep an earlier start on the same
+  rack or deck.
+- The bake can't be booked to start before the proof's booking ends, until the proof has really ended.
+- Until dough starts to rise, its plan has to give it the recipe's minimum on the rack, and reach the
+  oven within the maximum. After that it may be rebooked freely, and is held if it overproofs.
+- The minimum only applies to plans. Dough that's really baked sooner isn't refused.
+- A booking is open until its stage is recorded as ended, or its batch is canceled, discarded or sent
+  to be reworked. One whose time has passed stays on its station's list, but takes no room now.
+- Once a stage has ended, its booking can't change, so a new plan has to repeat it as it is.
+- Steps are recorded in order, once each, and can't be corrected. A step's time can't be in the future,
+  before the step that it follows, or before a decision that it needed.
+- A hold goes by the clock, and not by the time that a baker gives. So a bake that began in time, but
+  is only recorded after the limit, needs a lead's decision too.
+- A lead can only decide about overproofed dough that isn't in the oven yet, which may be their own.
+  A decision to bake doesn't expire, but a lead may still replace it with rework or discard.
+- Reworked dough gives up both bookings and needs a new plan. Its rise starts again, and needs a new
+  decision if it overproofs again.
+- A batch can be canceled until it's in the oven, but not while its dough is overproofed.
+- A reworked, discarded or canceled batch's recorded times are only shown in its history.
+- A capacity can't be lowered below what's booked from now on. Nothing is ever deleted, but a
+  capacity of 0 takes a rack or a deck out of service.
+- A name is 1 to 64 of a-z, 0-9, - and _. A rack or a deck holds at most 100,000 trays and has at most
+  5,000 open bookings, a proofing limit is at most a year, and a note is at most 2,000 bytes.
+- Adding or removing a person takes a restart. Whoever has a name has that name's batches, so don't
+  give it to someone else. The service won't start if a baker and a lead have the same token.
