@@ -56,8 +56,29 @@ pub fn Batch.new(baker: Str, recipe: Name, trays: Trays, plan: Plan) -> Batch {
   Batch { baker, recipe, trays, plan }
 }
 
+// Which booking is open, in the words of NOTES.md and apart from how the code works it out. The
+// proofs about capacity count these.
+pub spec fn Batch.open_booking(self, kind: Kind) -> Booking? {
+  if @progress is :canceled | :discarded | :reworking { return none }
+  match kind {
+    :rack => if @progress is :planned | :proofing(_) { @plan.rack } else { none }
+    :deck => if @progress is :baked(_, _, _, _) { none } else { @plan.deck }
+  }
+}
+
+// No dough is left with nowhere to bake, and no deck is given away while there's dough on it.
+pub proof fn both_stages_or_neither(dough: Batch) {
+  claim if dough.progress is :planned { dough.booking(:rack) == dough.plan.rack }
+  claim if dough.booking(:rack) is not none
+      or dough.progress is :proofing(_) | :proofed(_, _) | :baking(_, _, _) {
+    dough.booking(:deck) == dough.plan.deck
+  }
+}
+
 // The booking that the batch holds on this kind of station. It's given up when its stage ends.
 pub fn Batch.booking(self, kind: Kind) -> Booking? {
+  claim result == @open_booking(kind)
+
   is_needed = match @progress {
     :planned | :proofing(_) => true
     :proofed(_, _) | :baking(_, _, _) => kind is :deck

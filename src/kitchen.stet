@@ -22,3 +22,10 @@ pub type Capacity = Int where 0 <= it <= 100_000
 
 // The key of a station's rows. A rack and a deck may have the same name.
 pub fn station_key(kind: Kind, name: Str) -> (Text, Text) { (kind.name, name) }
+
+// The claims about capacity find it by this key too, so they rely on no two stations sharing one.
+pub proof fn each_station_has_its_own_key(kind: Kind, name: Str, other_kind: Kind, other: Str) {
+  claim if station_key(kind, name) == station_key(other_kind, other) {
+    kind == other_kind and name == other
+  }
+}

@@ -3,7 +3,7 @@ part of state
 
 // The trays that one batch has booked on a station at one moment.
 spec fn trays_on(row: Batch, kind: Kind, name: Str, at: Moment) -> Int {
-  booking = row.booking(kind) else return 0
+  booking = row.open_booking(kind) else return 0
   if booking.station == name and booking.window.start <= at < booking.window.end {
     row.trays
   } else {
