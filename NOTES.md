@@ -15,7 +15,7 @@
 1. No rack or deck is ever booked for more trays than it holds, even when two of us claim it at once.
 2. My batch gets both its rack and its deck, or neither. If a new plan is refused, I keep the old one.
 3. Overproofed dough never goes into the oven unless a lead has decided to bake it, and dough that's
-   within its limit is never held back.
+   within its limit is never held back. That limit is its own recipe's.
 4. Only a lead sets a capacity, sets a recipe's limits or decides about overproofed dough, and each
    decision is kept with that lead's name.
 5. Nobody but me or a lead changes my batch.
@@ -42,6 +42,7 @@
 - Reworked dough gives up both bookings and needs a new plan. Its rise starts again, and needs a new
   decision if it overproofs again.
 - A batch can be canceled until it's in the oven, but not while its dough is overproofed.
+- A batch's recipe and trays never change. To change them, cancel it and book another.
 - A reworked, discarded or canceled batch's recorded times are only shown in its history.
 - A capacity can't be lowered below what's booked from now on. Nothing is ever deleted, but a
   capacity of 0 takes a rack or a deck out of service.

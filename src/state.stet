@@ -5,6 +5,7 @@ import server/saved_state { Tx }
 import server/store
 import ./access
 import ./batch { Batch, Entry }
+import ./changes
 import ./kitchen { Capacity, Kind, Recipe, station_key }
 import ./schedule { Hold, Peak }
 
@@ -60,6 +61,10 @@ pub State is saved_state.Stored {
     leads_set_recipes = recipes.all_changes(before.recipes, (_, _, _) => is_lead)
     kept_leads_set_recipes = tx.keeps_rule("only a lead sets a recipe's limits", leads_set_recipes)
     proved require kept_leads_set_recipes
+
+    recipes_stay = recipes.all_changes(before.recipes, (_, _, saved) => saved is not none)
+    kept_recipes_stay = tx.keeps_rule("a recipe is never removed", recipes_stay)
+    proved require kept_recipes_stay
 
     leads_set_capacities = capacities.all_changes(before.capacities, (_, _, _) => is_lead)
     kept_leads_set_capacities = tx.keeps_rule("only a lead sets a capacity", leads_set_capacities)
@@ -123,6 +128,20 @@ pub State is saved_state.Stored {
 
     kept_end_is_final = tx.keeps_rule("a batch that's over never changes", end_is_final)
     proved require kept_end_is_final
+
+    same_dough = batches.all_changes(before.batches, (_, was, saved) => {
+      saved is some(row) and changes.keeps_its_dough(was, row)
+    })
+
+    kept_same_dough = tx.keeps_rule("a batch keeps its recipe and its trays", same_dough)
+    proved require kept_same_dough
+
+    takes_limit = batches.all_changes(before.batches, (_, was, saved) => {
+      saved is some(row) and changes.new_rise_takes_limit(was, row, before.recipes.get(row.recipe))
+    })
+
+    kept_takes_limit = tx.keeps_rule("a new rise takes its recipe's limit", takes_limit)
+    proved require kept_takes_limit
 
     is_recorded = batches.all_changes(before.batches, (id, _, _) => {
       history.count_under(id) > before.history.count_under(id)

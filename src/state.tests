@@ -37,6 +37,12 @@ fn dough(trays: schedule.Trays) -> Batch {
   Batch("ann", "rye", trays, plan)
 }
 
+fn canceled() -> Batch {
+  var row = dough(4)
+  row.cancel(Moment.epoch())
+  row
+}
+
 fn entry_by(who: Str) -> Entry {
   Entry { by: who, at: Moment.epoch(), event: :booked(dough(1).plan) }
 }
@@ -49,6 +55,7 @@ fn save(edit state: State, who: Str, id: Str, take row: Batch) {
 // The rack holds 10 trays and the deck holds 6, of which batch "a" has 4.
 fn busy_kitchen() -> State {
   var state = State {}
+  state.recipes.put("rye", rye)
   state.capacities.put(station_key(:rack, "r"), 10)
   state.capacities.put(station_key(:deck, "d"), 6)
   save(edit state, "ann", "a", dough(4))
@@ -89,7 +96,8 @@ test "history isn't rewritten or forged" {
 test "a baker can't change, take or invent another's batch" {
   rule = "a batch stays its baker's, and only they or a lead change it"
   taken = Batch("lea", "rye", 4, dough(4).plan)
-  expect broken_rule(busy_kitchen(), "lea", state => save(edit state, "lea", "a", dough(1))) is none
+  expect broken_rule(busy_kitchen(), "lea", state => save(edit state, "lea", "a", canceled()))
+    is none
   expect broken_rule(busy_kitchen(), "bo", state => save(edit state, "bo", "a", dough(1))) == rule
   expect broken_rule(busy_kitchen(), "bo", state => save(edit state, "bo", "b", dough(1))) == rule
   expect broken_rule(busy_kitchen(), "lea", state => save(edit state, "lea", "a", taken)) == rule
@@ -144,9 +152,33 @@ test "a baker can't restart a rise just before its limit" {
 }
 
 test "a canceled batch doesn't come back" {
-  var state = busy_kitchen(), canceled = dough(4)
-  canceled.cancel(Moment.epoch())
-  save(edit state, "ann", "a", canceled)
+  var state = busy_kitchen()
+  save(edit state, "ann", "a", canceled())
   expect broken_rule(state, "lea", after => save(edit after, "lea", "a", dough(4)))
     == "a batch that's over never changes"
+}
+
+test "a recipe is never removed" {
+  expect broken_rule(busy_kitchen(), "lea", state => state.recipes.remove("rye"))
+    == "a recipe is never removed"
+}
+
+test "a batch doesn't become another recipe, or another amount" {
+  for row in [Batch("ann", "spelt", 4, dough(4).plan), dough(1)] {
+    expect broken_rule(busy_kitchen(), "ann", state => save(edit state, "ann", "a", row))
+      == "a batch keeps its recipe and its trays"
+  }
+}
+
+fn start_rise(edit state: State, limit: kitchen.Minutes) {
+  var rising = dough(4)
+  rising.record(:start_proof, Moment.epoch(), Moment.epoch(), Recipe { ..rye, max_proof: limit })
+  save(edit state, "ann", "a", rising)
+}
+
+test "a new rise gets neither more time than its recipe allows, nor less" {
+  rule = "a new rise takes its recipe's limit"
+  expect broken_rule(busy_kitchen(), "ann", state => start_rise(edit state, 90)) is none
+  expect broken_rule(busy_kitchen(), "ann", state => start_rise(edit state, 91)) == rule
+  expect broken_rule(busy_kitchen(), "ann", state => start_rise(edit state, 89)) == rule
 }
