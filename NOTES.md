@@ -20,6 +20,7 @@
    decision is kept with that lead's name.
 5. Nobody but me or a lead changes my batch.
 6. Whatever happened to a batch stays in its history, and what the service confirmed survives a crash.
+7. A time that was recorded is never rewritten, and dough never goes back from the oven.
 
 ## Other rules
 - A booking includes its start and not its end, so one may start as another ends. Dough that has

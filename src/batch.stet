@@ -140,6 +140,17 @@ pub fn Batch.is_held(self, now: Moment) -> Bool {
 
 pub type Step = start_proof | end_proof | start_bake | end_bake
 
+// When a step was taken, if it has been, and the batch wasn't since reworked or given up.
+pub fn Batch.time_of(self, step: Step) -> Moment? {
+  match (step, @progress) {
+    (:start_proof, _) => @rise()?.started
+    (:end_proof, :proofed(_, at) | :baking(_, at, _) | :baked(_, at, _, _)) => at
+    (:start_bake, :baking(_, _, at) | :baked(_, _, at, _)) => at
+    (:end_bake, :baked(_, _, _, at)) => at
+    else => none
+  }
+}
+
 // Records that a step was taken at `at`, which may be earlier than `now`.
 pub fn Batch.record(edit self, step: Step, at: Moment, now: Moment, recipe: Recipe) {
   claim if succeeds and step is :start_proof {

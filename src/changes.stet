@@ -1,6 +1,6 @@
 // What one change may do to one batch, which was `was` and is saved as `row`. `State.rules` holds
 // every route to these. The routes don't call them, so a slip in a route isn't repeated here.
-import ./batch { Batch }
+import ./batch { Batch, Step }
 import ./kitchen { Recipe }
 
 // Another recipe would bring another limit, and the history tells of neither.
@@ -12,4 +12,34 @@ pub fn keeps_its_dough(was: Batch?, row: Batch) -> Bool {
 pub fn new_rise_takes_limit(was: Batch?, row: Batch, recipe: Recipe?) -> Bool {
   rise = row.rise() else return true
   was?.rise() == rise or recipe?.max_proof == rise.limit
+}
+
+// Until the dough is in the oven, all of its times may be dropped along with its rise. So a batch
+// never goes back a step.
+pub fn keeps_its_times(was: Batch?, row: Batch) -> Bool {
+  earlier = was else return true
+  if row.progress is :reworking | :discarded | :canceled {
+    return earlier.time_of(:start_bake) is none
+  }
+
+  Step.all.all(step => earlier.time_of(step) is none or row.time_of(step) == earlier.time_of(step))
+}
+
+pub fn steps_are_in_order(was: Batch?, row: Batch, now: Moment) -> Bool {
+  Step.all.all(step => {
+    at = row.time_of(step) else return true
+    was is some(earlier)
+      and (earlier.time_of(step) == at or (at <= now and is_next(earlier, step, at)))
+  })
+}
+
+// Dough that was reworked can't have begun to rise again before a lead said so.
+fn is_next(was: Batch, step: Step, at: Moment) -> Bool {
+  match (step, was.progress) {
+    (:start_proof, :planned) => (was.decision?.at else at) <= at
+    (:end_proof, :proofing(rise)) => rise.started <= at
+    (:start_bake, :proofed(_, off_rack)) => off_rack <= at
+    (:end_bake, :baking(_, _, into_oven)) => into_oven <= at
+    else => false
+  }
 }

@@ -143,6 +143,20 @@ pub State is saved_state.Stored {
     kept_takes_limit = tx.keeps_rule("a new rise takes its recipe's limit", takes_limit)
     proved require kept_takes_limit
 
+    times_stay = batches.all_changes(before.batches, (_, was, saved) => {
+      saved is some(row) and changes.keeps_its_times(was, row)
+    })
+
+    kept_times_stay = tx.keeps_rule("a recorded time is never rewritten or undone", times_stay)
+    proved require kept_times_stay
+
+    in_order = batches.all_changes(before.batches, (_, was, saved) => {
+      saved is some(row) and changes.steps_are_in_order(was, row, tx.now)
+    })
+
+    kept_in_order = tx.keeps_rule("a step is recorded in its turn, once it's taken", in_order)
+    proved require kept_in_order
+
     is_recorded = batches.all_changes(before.batches, (id, _, _) => {
       history.count_under(id) > before.history.count_under(id)
     })

@@ -182,3 +182,53 @@ test "a new rise gets neither more time than its recipe allows, nor less" {
   expect broken_rule(busy_kitchen(), "ann", state => start_rise(edit state, 91)) == rule
   expect broken_rule(busy_kitchen(), "ann", state => start_rise(edit state, 89)) == rule
 }
+
+fn minute(n: Int) -> Moment { Moment.epoch() + 1m * n }
+
+// Ann's batch, with its first steps taken at these minutes. The changes are made at minute 0.
+fn with_steps(minutes: [Int]) -> Batch {
+  var row = dough(4)
+  for index, at in minutes {
+    row.record(batch.Step.all[index], minute(at), minute(at), rye)
+  }
+
+  row
+}
+
+// Returns the rule that's broken if batch "a" goes from `was` to `row`.
+fn broken_by(who: Str, was: Batch, row: Batch) -> Text? {
+  var before = busy_kitchen()
+  save(edit before, "ann", "a", was)
+  broken_rule(before, who, state => save(edit state, who, "a", row))
+}
+
+test "a recorded time isn't rewritten, and dough doesn't go back from the oven" {
+  rule = "a recorded time is never rewritten or undone"
+  (on_bench, in_oven) = (with_steps([-60, -30]), with_steps([-60, -30, -20]))
+  for row in [with_steps([-60]), with_steps([-60, -31]), with_steps([-60, -29, -20])] {
+    expect broken_by("ann", on_bench, row) == rule
+  }
+
+  for row in [on_bench, canceled(), with_steps([-60, -30, -19]), with_steps([-60, -30, -21, 0])] {
+    expect broken_by("lea", in_oven, row) == rule
+  }
+}
+
+test "a step isn't skipped, or recorded before it happens" {
+  rule = "a step is recorded in its turn, once it's taken"
+  minutes = [-60, -30, -20, 0]
+  for done in 0..4 {
+    was = with_steps(minutes[..done])
+    expect broken_by("ann", was, with_steps(minutes[..done + 1])) is none
+    expect broken_by("ann", was, with_steps(minutes[..done] + [1])) == rule
+    if done < 3 {
+      expect broken_by("ann", was, with_steps(minutes[..done + 2])) == rule
+    }
+  }
+
+  // This would put dough in the oven without its ever being on a rack, where it could be held.
+  var empty = busy_kitchen()
+  empty.batches.remove("a")
+  expect broken_rule(empty, "ann", state => save(edit state, "ann", "a", with_steps(minutes[..3])))
+    == rule
+}
