@@ -113,6 +113,12 @@ pub fn Batch.rise(self) -> Rise? {
 
 // Whether the dough has risen too long, or had when it went into the oven or a lead turned it down.
 pub fn Batch.is_overproofed(self, now: Moment) -> Bool {
+  claim if @rise() is some(rise) {
+    result == is_too_long(rise, @time_of(:start_bake) else now)
+  } else {
+    result == (@progress is :reworking | :discarded)
+  }
+
   match @progress {
     :proofing(rise) | :proofed(rise, _) => rise.is_over(now)
     :baking(rise, _, into_oven) | :baked(rise, _, into_oven, _) => rise.is_over(into_oven)

@@ -21,3 +21,8 @@ test "dough may go in exactly at its limit, and not a microsecond later" {
   dough.record(:start_bake, minute(90), minute(90), rye)
   expect not dough.is_overproofed(minute(1000))
 }
+
+// A batch that its own methods wouldn't make, for the tests that break a rule on purpose.
+pub fn forged(dough: Batch, progress: Progress, decision: Decision?) -> Batch {
+  Batch { ..dough, progress, decision }
+}

@@ -43,3 +43,25 @@ fn is_next(was: Batch, step: Step, at: Moment) -> Bool {
     else => false
   }
 }
+
+// Whether the batch has a new decision, or has had done to it what only a decision may do.
+fn is_decided(was: Batch?, row: Batch) -> Bool {
+  row.decision != was?.decision
+    or (row.progress is :reworking | :discarded and was?.progress != row.progress)
+}
+
+// Dough is only decided about while it's overproofed, and then gets what the lead said. It can't be
+// canceled instead, since that would throw it out with no lead's name on it.
+pub fn follows_verdict(was: Batch?, row: Batch, now: Moment) -> Bool {
+  is_overproofed =
+    was is some(earlier) and earlier.rising() is not none and earlier.is_overproofed(now)
+  if not is_decided(was, row) { return not (is_overproofed and row.progress is :canceled) }
+  decided = row.decision else return false
+  is_carried_out = match decided.verdict {
+    :bake => was?.progress == row.progress
+    :rework => row.progress is :reworking
+    :discard => row.progress is :discarded
+  }
+
+  is_overproofed and decided.at == now and is_carried_out
+}

@@ -157,6 +157,14 @@ pub State is saved_state.Stored {
     kept_in_order = tx.keeps_rule("a step is recorded in its turn, once it's taken", in_order)
     proved require kept_in_order
 
+    as_decided = batches.all_changes(before.batches, (_, was, saved) => {
+      saved is some(row) and changes.follows_verdict(was, row, tx.now)
+    })
+
+    kept_as_decided =
+      tx.keeps_rule("only overproofed dough gets a verdict, which is followed", as_decided)
+    proved require kept_as_decided
+
     is_recorded = batches.all_changes(before.batches, (id, _, _) => {
       history.count_under(id) > before.history.count_under(id)
     })

@@ -232,3 +232,36 @@ test "a step isn't skipped, or recorded before it happens" {
   expect broken_rule(empty, "ann", state => save(edit state, "ann", "a", with_steps(minutes[..3])))
     == rule
 }
+
+fn by_lea(verdict: batch.Verdict) -> batch.Decision {
+  batch.Decision { verdict, lead: "lea", at: Moment.epoch(), note: "slack" }
+}
+
+test "dough gets just what the lead decided, and only once it has overproofed" {
+  rule = "only overproofed dough gets a verdict, which is followed"
+  (held, in_time) = (with_steps([-91]), with_steps([-90]))
+  outcomes: List<batch.Progress> = [held.progress, :reworking, :discarded]
+  for index, verdict in batch.Verdict.all {
+    for other, progress in outcomes {
+      if verdict is :bake and progress is :reworking { continue }  // Batch's claim rules this out.
+      row = batch.forged(held, progress, by_lea(verdict))
+      expect broken_by("lea", held, row) == if other == index { none } else { some(rule) }
+    }
+
+    early = batch.forged(
+      in_time,
+      if verdict is :bake { in_time.progress } else { outcomes[index] },
+      by_lea(verdict),
+    )
+    expect broken_by("lea", in_time, early) == rule
+  }
+}
+
+test "dough isn't thrown out without a verdict, unless it's canceled in time" {
+  rule = "only overproofed dough gets a verdict, which is followed"
+  expect broken_by("ann", with_steps([-90]), canceled()) is none
+  expect broken_by("ann", dough(4), batch.forged(dough(4), :discarded, none)) == rule
+  var approved = with_steps([-91])
+  approved.decide(by_lea(:bake))
+  expect broken_by("ann", approved, batch.forged(approved, :canceled, approved.decision)) == rule
+}
