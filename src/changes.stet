@@ -1,6 +1,6 @@
 // What one change may do to one batch, which was `was` and is saved as `row`. `State.rules` holds
 // every route to these. The routes don't call them, so a slip in a route isn't repeated here.
-import ./batch { Batch, Step }
+import ./batch { Batch, Decision, Entry, Step }
 import ./kitchen { Recipe }
 
 // Another recipe would bring another limit, and the history tells of neither.
@@ -64,4 +64,31 @@ pub fn follows_verdict(was: Batch?, row: Batch, now: Moment) -> Bool {
   }
 
   is_overproofed and decided.at == now and is_carried_out
+}
+
+// Whether a line of history is true, and leaves out nothing that changed. A batch keeps only its
+// latest plan, rise and decision, so the line is all that will be left of them.
+pub fn is_told_by(was: Batch?, row: Batch, line: Entry) -> Bool {
+  earlier = was
+    else return line.event == :booked(row.plan)
+      and row.progress is :planned
+      and row.decision is none
+  (same_plan, same_decision) = (row.plan == earlier.plan, row.decision == earlier.decision)
+  match line.event {
+    :booked(_) => false
+    :rescheduled(plan) => {
+      progress = if earlier.progress is :reworking { :planned } else { earlier.progress }
+      row.plan == plan and row.progress == progress and same_decision
+    }
+
+    :recorded(step, at) =>
+      earlier.time_of(step) is none and row.time_of(step) == at and same_plan and same_decision
+    :decided(verdict, note) => is_decided(was, row)
+      and row.decision == Decision { verdict, lead: line.by, at: line.at, note }
+      and same_plan
+    :canceled => earlier.progress is not :canceled
+      and row.progress is :canceled
+      and same_plan
+      and same_decision
+  }
 }

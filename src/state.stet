@@ -179,5 +179,15 @@ pub State is saved_state.Stored {
     kept_only_grows =
       tx.keeps_rule("history is only added to, with the true name and time", only_grows)
     proved require kept_only_grows
+
+    is_true = history.all_changes(before.history, ((id, number), _, saved) => {
+      number == before.history.count_under(id)
+        and saved is some(line)
+        and batches.get(id) is some(row)
+        and changes.is_told_by(before.batches.get(id), row, line)
+    })
+
+    kept_is_true = tx.keeps_rule("a batch's next line of history tells just what changed", is_true)
+    proved require kept_is_true
   }
 }

@@ -47,9 +47,23 @@ fn entry_by(who: Str) -> Entry {
   Entry { by: who, at: Moment.epoch(), event: :booked(dough(1).plan) }
 }
 
-fn save(edit state: State, who: Str, id: Str, take row: Batch) {
+fn save_as(edit state: State, who: Str, id: Str, row: Batch, event: batch.Event) {
   state.batches.put(id, row)
-  state.history.put((id, state.history.count_under(id)), entry_by(who))
+  state.history.put((id, state.history.count_under(id)), Entry { ..entry_by(who), event })
+}
+
+// Saves a batch, with the line of history that a route would add.
+fn save(edit state: State, who: Str, id: Str, row: Batch) {
+  var event: batch.Event = if row.progress is :canceled { :canceled } else { :booked(row.plan) }
+  for step in batch.Step.all {
+    if row.time_of(step) is some(at) { event = :recorded(step, at) }
+  }
+
+  if row.decision is some(decided) and state.batches.get(id)?.decision != decided {
+    event = :decided(decided.verdict, decided.note)
+  }
+
+  save_as(edit state, who, id, row, event)
 }
 
 // The rack holds 10 trays and the deck holds 6, of which batch "a" has 4.
@@ -264,4 +278,64 @@ test "dough isn't thrown out without a verdict, unless it's canceled in time" {
   var approved = with_steps([-91])
   approved.decide(by_lea(:bake))
   expect broken_by("ann", approved, batch.forged(approved, :canceled, approved.decision)) == rule
+}
+
+const untrue_line = "a batch's next line of history tells just what changed"
+
+// The same as `broken_by`, for a change that Lea makes and describes as `event`.
+fn broken_by_line(was: Batch, row: Batch, event: batch.Event) -> Text? {
+  var before = busy_kitchen()
+  save(edit before, "ann", "a", was)
+  broken_rule(before, "lea", state => save_as(edit state, "lea", "a", row, event))
+}
+
+fn after_verdict(verdict: batch.Verdict) -> Batch {
+  var held = with_steps([-100])
+  held.decide(by_lea(verdict))
+  held
+}
+
+// The batch with an hour more on its deck.
+fn moved(take row: Batch) -> Batch {
+  window = schedule.Window { start: minute(60), end: minute(180) }
+  row.reschedule(Plan { ..row.plan, deck: Booking { station: "d", window } }, minute(0), rye)
+  row
+}
+
+test "each change passes with its own line of history, and with no other" {
+  held = with_steps([-100])
+  told: List<(Batch, Batch, batch.Event)> = [
+    (held, after_verdict(:bake), :decided(:bake, "slack")),
+    (held, after_verdict(:rework), :decided(:rework, "slack")),
+    (held, after_verdict(:discard), :decided(:discard, "slack")),
+    (held, with_steps([-100, -5]), :recorded(:end_proof, minute(-5))),
+    (held, with_steps([-100, -4]), :recorded(:end_proof, minute(-4))),
+    (held, moved(held), :rescheduled(moved(held).plan)),
+    (held, held, :rescheduled(held.plan)),
+    (dough(4), with_steps([-100]), :recorded(:start_proof, minute(-100))),
+    (dough(4), canceled(), :canceled),
+  ]
+
+  events = told.map(each => each.2) + [:booked(held.plan), :decided(:bake, "")]
+  for (was, row, true_event) in told {
+    for event in events {
+      expect broken_by_line(was, row, event)
+        == if event == true_event { none } else { some(untrue_line) }
+    }
+  }
+}
+
+test "a line of history can't hide a second change, or tell of a decision again" {
+  (held, approved) = (with_steps([-100]), after_verdict(:bake))
+  expect broken_by_line(held, moved(approved), :rescheduled(moved(approved).plan)) == untrue_line
+  expect broken_by_line(held, moved(approved), :decided(:bake, "slack")) == untrue_line
+  expect broken_by_line(approved, approved, :decided(:bake, "slack")) == untrue_line
+}
+
+test "a line of history doesn't skip a number, or belong to no batch" {
+  line = Entry { ..entry_by("ann"), event: :rescheduled(dough(4).plan) }
+  expect broken_rule(busy_kitchen(), "ann", state => state.history.put(("a", 1), line)) is none
+  for key in [("a", 2), ("b", 0)] {
+    expect broken_rule(busy_kitchen(), "ann", state => state.history.put(key, line)) == untrue_line
+  }
 }
