@@ -29,6 +29,25 @@ pub spec fn State.fits_from(self, now: Moment) -> Bool {
   }
 }
 
+// Whether the batch `id` could have this booking in place of any that it has. That takes a station
+// that was set up, a place in its quota, and room beside the other batches at every moment.
+pub spec fn State.has_room_for(self, id: Str, trays: Int, kind: Kind, wanted: Booking) -> Bool {
+  key = station_key(kind, wanted.station)
+  is_there = @batches.row(id) is some(row) and row.open_booking(kind)?.station == wanted.station
+  @capacities.row(key) is not none
+    and @batches.count_by(it => it.station, key) + (if is_there { 0 } else { 1 }) <= 5_000
+    and every at: Moment {
+      if wanted.window.start <= at < wanted.window.end {
+        @booked_by_others(id, kind, wanted.station, at) + trays <= @capacity(kind, wanted.station)
+      }
+    }
+}
+
+pub spec fn State.booked_by_others(self, id: Str, kind: Kind, name: Str, at: Moment) -> Int {
+  own = if @batches.row(id) is some(row) { trays_on(row, kind, name, at) } else { 0 }
+  @booked(kind, name, at) - own
+}
+
 pub proof fn new_state_fits(now: Moment) { claim State {}.fits_from(now) }
 
 fn State.holds(self, kind: Kind, name: Str) -> List<Hold> {

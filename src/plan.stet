@@ -15,6 +15,19 @@ pub fn Plan.booking(self, kind: Kind) -> Booking {
   }
 }
 
+// The rules for plans, in the words of NOTES.md and apart from how the checks below work them out.
+pub spec fn Booking.starts_in_time(self, now: Moment) -> Bool {
+  now.micros() - @window.start.micros() <= 5 * 60_000_000
+}
+
+pub spec fn Plan.is_in_order(self) -> Bool { not (@deck.window.start < @rack.window.end) }
+
+pub spec fn Plan.suits(self, recipe: Recipe) -> Bool {
+  start = @rack.window.start.micros()
+  @rack.window.end.micros() - start >= recipe.min_proof * 60_000_000
+    and @deck.window.start.micros() - start <= recipe.max_proof * 60_000_000
+}
+
 // A booking may start this long ago, so that "now" on a baker's clock isn't refused.
 const grace = 5m
 

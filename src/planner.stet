@@ -28,6 +28,24 @@ pub fn set_capacity(edit state: State, now: Moment, kind: Kind, name: Name, capa
 pub fn add_batch(edit state: State, tx: Tx, id: Str, recipe: Name, trays: Trays, plan: Plan) {
   require not state.batches.has(id)
 
+  // A valid plan is accepted just when there's room on both of its stations.
+  claim succeeds
+    == ((old state).recipes.row(recipe) is some(found)
+      and plan.rack.starts_in_time(tx.now)
+      and plan.is_in_order()
+      and plan.suits(found)
+      and (old state).has_room_for(id, trays, :rack, plan.rack)
+      and (old state).has_room_for(id, trays, :deck, plan.deck))
+
+  claim if succeeds {
+    state.batches.row(id) is some(added)
+      and (added.baker, added.recipe, added.trays) == (tx.user_id, recipe, trays)
+      and added.open_booking(:rack) == plan.rack
+      and added.open_booking(:deck) == plan.deck
+  }
+
+  claim state.batches.differs_only_at((old state).batches, id)
+
   limits = find_recipe(state, recipe)
   plan.rack.check_start(none, tx.now)
   plan.check_order()

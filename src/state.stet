@@ -7,6 +7,7 @@ import ./access
 import ./batch { Batch, Entry }
 import ./changes
 import ./kitchen { Capacity, Kind, Recipe, station_key }
+import ./plan { Booking }
 import ./schedule { Hold, Peak }
 
 // A booking is only stored in its batch, so a station's schedule is found through `station`.

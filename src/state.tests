@@ -1,6 +1,6 @@
 // These tests break each rule in `State.rules` on purpose. The routes never do, so nothing else
 // would notice if a rule were weakened or removed.
-import ./plan { Booking, Plan }
+import ./plan { Plan }
 
 // Returns the name of the rule that this edit breaks, if any. Lea and Max are the leads.
 fn broken_rule(before: State, who: Str, make_edit: fn(edit State)) -> Text? {
