@@ -204,8 +204,35 @@ fn not_before(earliest: Moment, at: Moment) -> Moment {
   at
 }
 
+// Which new plans are valid, in the words of NOTES.md.
+pub spec fn Batch.may_move_to(self, plan: Plan, now: Moment, recipe: Recipe) -> Bool {
+  suits_proof = if @time_of(:end_proof) is none {
+    @may_start(:rack, plan.rack, now) and plan.is_in_order()
+  } else {
+    plan.rack == @plan.rack
+  }
+
+  @progress is not :baked(_, _, _, _) | :discarded | :canceled
+    and suits_proof
+    and @may_start(:deck, plan.deck, now)
+    and (@time_of(:start_proof) is not none or plan.suits(recipe))
+}
+
+spec fn Batch.may_start(self, kind: Kind, wanted: Booking, now: Moment) -> Bool {
+  wanted.starts_in_time(now)
+    or (@open_booking(kind) is some(held)
+      and held.station == wanted.station
+      and held.window.start == wanted.window.start)
+}
+
 // Replaces the plan. Whether its stations have room is for the caller to check.
 pub fn Batch.reschedule(edit self, take plan: Plan, now: Moment, recipe: Recipe) {
+  claim succeeds == (old self).may_move_to(plan, now, recipe)
+  claim if succeeds {
+    progress = if old @progress is :reworking { :planned } else { old @progress }
+    identical(self, Batch { ..old self, plan, progress })
+  }
+
   match @progress {
     :planned | :reworking => {
       plan.rack.check_start(@booking(:rack), now)

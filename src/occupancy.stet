@@ -16,6 +16,14 @@ pub spec fn State.booked(self, kind: Kind, name: Str, at: Moment) -> Int {
   @batches.sum(row => trays_on(row, kind, name, at))
 }
 
+spec fn bookings_on(row: Batch, kind: Kind, name: Str) -> Int {
+  if row.open_booking(kind) is some(booking) and booking.station == name { 1 } else { 0 }
+}
+
+pub spec fn State.open_bookings(self, kind: Kind, name: Str) -> Int {
+  @batches.sum(row => bookings_on(row, kind, name))
+}
+
 // A station that was never set up holds nothing.
 pub spec fn State.capacity(self, kind: Kind, name: Str) -> Int {
   @capacities.row(station_key(kind, name)) else 0
@@ -32,10 +40,9 @@ pub spec fn State.fits_from(self, now: Moment) -> Bool {
 // Whether the batch `id` could have this booking in place of any that it has. That takes a station
 // that was set up, a place in its quota, and room beside the other batches at every moment.
 pub spec fn State.has_room_for(self, id: Str, trays: Int, kind: Kind, wanted: Booking) -> Bool {
-  key = station_key(kind, wanted.station)
-  is_there = @batches.row(id) is some(row) and row.open_booking(kind)?.station == wanted.station
-  @capacities.row(key) is not none
-    and @batches.count_by(it => it.station, key) + (if is_there { 0 } else { 1 }) <= 5_000
+  own = if @batches.row(id) is some(row) { bookings_on(row, kind, wanted.station) } else { 0 }
+  @capacities.row(station_key(kind, wanted.station)) is not none
+    and @open_bookings(kind, wanted.station) - own < 5_000
     and every at: Moment {
       if wanted.window.start <= at < wanted.window.end {
         @booked_by_others(id, kind, wanted.station, at) + trays <= @capacity(kind, wanted.station)
@@ -49,6 +56,34 @@ pub spec fn State.booked_by_others(self, id: Str, kind: Kind, name: Str, at: Mom
 }
 
 pub proof fn new_state_fits(now: Moment) { claim State {}.fits_from(now) }
+
+pub fn State.count_open(self, kind: Kind, name: Str) -> Int {
+  claim result == min(@open_bookings(kind, name), 1 << 50)
+
+  key = station_key(kind, name)
+  count = @batches.count_by(it => it.station, key)
+  proof index_counts_all(@batches.contents(), @batches.rows_with(it => it.station, key), kind, name)
+  count
+}
+
+// The index lists as many batches as have an open booking on the station.
+proof fn index_counts_all(
+  rows: SpecMap<Text, Batch>,
+  listed: SpecMap<Text, Batch>,
+  kind: Kind,
+  name: Str,
+) {
+  require every id: Text {
+    listed.has(id) == (rows.get(id) is some(row) and bookings_on(row, kind, name) == 1)
+  }
+
+  claim listed.size() == rows.entry_list().sum(entry => bookings_on(entry.value, kind, name))
+  decreases rows.size()
+
+  if rows.entry_list().last() is some(last) {
+    index_counts_all(rows.without(last.key), listed.without(last.key), kind, name)
+  }
+}
 
 fn State.holds(self, kind: Kind, name: Str) -> List<Hold> {
   claim every at: Moment { schedule.total(result, at) == @booked(kind, name, at) }

@@ -53,9 +53,37 @@ pub fn add_batch(edit state: State, tx: Tx, id: Str, recipe: Name, trays: Trays,
   save(edit state, tx, id, Batch(tx.user_id, recipe, trays, plan), :booked(plan))
 }
 
+// Whether there's room for each open booking that a new plan changes.
+spec fn has_room_to_move(state: State, id: Str, dough: Batch, plan: Plan) -> Bool {
+  keeps_rack = dough.open_booking(:rack) == plan.rack or dough.time_of(:end_proof) is not none
+  keeps_deck = dough.open_booking(:deck) == plan.deck
+  (keeps_rack or state.has_room_for(id, dough.trays, :rack, plan.rack))
+    and (keeps_deck or state.has_room_for(id, dough.trays, :deck, plan.deck))
+}
+
 pub fn reschedule(edit state: State, tx: Tx, id: Str, plan: Plan) {
+  // A valid plan is accepted just when there's room for it, and a batch is never in its own way.
+  claim succeeds
+    == ((old state).batches.row(id) is some(was)
+      and access.may_change(tx, was)
+      and (old state).recipes.row(was.recipe) is some(recipe)
+      and was.may_move_to(plan, tx.now, recipe)
+      and has_room_to_move(old state, id, was, plan))
+
+  claim if succeeds {
+    state.batches.row(id) is some(moved)
+      and moved.plan == plan
+      and moved.open_booking(:deck) == plan.deck
+      and (moved.open_booking(:rack) == plan.rack or moved.time_of(:end_proof) is not none)
+  }
+
+  claim state.batches.differs_only_at((old state).batches, id)
+
   var changed = batch_to_change(state, tx, id)
+  spec earlier = changed
   changed.reschedule(plan, tx.now, recipe_of(state, changed))
+  prove has_room_to_move(state, id, earlier, plan)
+    == (can_hold(state, id, changed, :rack) and can_hold(state, id, changed, :deck))
   save(edit state, tx, id, changed, :rescheduled(plan))
 }
 
@@ -86,9 +114,23 @@ fn batch_to_change(state: State, tx: Tx, id: Str) -> Batch {
   found
 }
 
+// Whether a batch needs no room on this kind of station beyond what it has, or else there's room.
+spec fn can_hold(state: State, id: Str, saved: Batch, kind: Kind) -> Bool {
+  wanted = saved.open_booking(kind) else return true
+  (state.batches.row(id) is some(was)
+      and was.open_booking(kind) == wanted
+      and was.trays == saved.trays)
+    or state.has_room_for(id, saved.trays, kind, wanted)
+}
+
 // Every change to a batch ends here. Its new bookings are checked once it has replaced the old row,
 // so that a batch that moves doesn't compete with itself.
 fn save(edit state: State, tx: Tx, id: Str, saved: Batch, take event: Event) {
+  claim succeeds
+    == (can_hold(old state, id, saved, :rack) and can_hold(old state, id, saved, :deck))
+  claim identical(state.batches.row(id), some(saved))
+  claim state.batches.differs_only_at((old state).batches, id)
+
   was = state.batches.get(id)
   state.batches.put(id, saved)
   if saved.new_booking(was, :rack) is some(booking) { check_room(state, :rack, booking) }
@@ -109,8 +151,7 @@ fn find_recipe(state: State, name: Str) -> Recipe {
 fn check_room(state: State, kind: Kind, booking: Booking) {
   // Room that's free is only refused by the quota.
   claim if state.capacities.has(station_key(kind, booking.station))
-      and state.batches.count_by(it => it.station, station_key(kind, booking.station))
-        <= max_open_bookings {
+      and state.open_bookings(kind, booking.station) <= max_open_bookings {
     succeeds == every at: Moment {
       if booking.window.start <= at < booking.window.end {
         state.booked(kind, booking.station, at) <= state.capacity(kind, booking.station)
@@ -118,10 +159,9 @@ fn check_room(state: State, kind: Kind, booking: Booking) {
     }
   }
 
-  key = station_key(kind, booking.station)
-  capacity = state.capacities.get(key)
+  capacity = state.capacities.get(station_key(kind, booking.station))
     else fail error.bad_request("there's no such {kind}", code: "no_{kind}")
-  if state.batches.count_by(it => it.station, key) > max_open_bookings {
+  if state.count_open(kind, booking.station) > max_open_bookings {
     fail error.conflict(
       "a {kind} can have at most {max_open_bookings} open bookings",
       code: "too_many_bookings",
