@@ -42,3 +42,10 @@ pub fn Roster.sign_in(self, request: http.SignInRequest) -> auth.SignIn<Text> {
 pub fn may_change(tx: Tx, changed: Batch) -> Bool {
   tx.user_id == changed.baker or is_lead(tx.role)
 }
+
+// The routes and `State.rules` both ask the functions above, so a slip there would be in both.
+pub proof fn bakers_keep_to_their_own(tx: Tx, dough: Batch) {
+  claim is_lead(lead_role) and not is_lead(baker_role)
+  claim if tx.role == baker_role { may_change(tx, dough) == (dough.baker == tx.user_id) }
+  claim if tx.role == lead_role { may_change(tx, dough) }
+}

@@ -13,6 +13,12 @@ import ./state { State }
 const max_open_bookings = 5_000
 
 pub fn set_capacity(edit state: State, now: Moment, kind: Kind, name: Name, capacity: Capacity) {
+  claim succeeds == every at: Moment {
+    if at >= now { (old state).booked(kind, name, at) <= capacity }
+  }
+
+  claim if succeeds { state.capacity(kind, name) == capacity }
+
   fullest = state.peak(kind, name, now, none)
   if fullest.trays > capacity {
     fail error.conflict(
@@ -88,18 +94,49 @@ pub fn reschedule(edit state: State, tx: Tx, id: Str, plan: Plan) {
 }
 
 pub fn record(edit state: State, tx: Tx, id: Str, step: Step, at: Moment) {
+  claim if succeeds { state.batches.row(id)?.time_of(step) == at }
+
+  // Dough that's off its rack can go in now, if it's within its limit or a lead has approved it.
+  claim if step is :start_bake
+      and at == tx.now
+      and (old state).batches.row(id) is some(was)
+      and access.may_change(tx, was)
+      and was.progress is :proofed(_, off_rack)
+      and off_rack <= at
+      and (was.decision?.at else at) <= at {
+    succeeds == not was.is_held(tx.now)
+  }
+
+  claim state.batches.differs_only_at((old state).batches, id)
+
   var changed = batch_to_change(state, tx, id)
   changed.record(step, at, tx.now, recipe_of(state, changed))
   save(edit state, tx, id, changed, :recorded(step, at))
 }
 
 pub fn cancel(edit state: State, tx: Tx, id: Str) {
+  claim if succeeds { state.batches.row(id)?.progress == some(:canceled) }
+  claim state.batches.differs_only_at((old state).batches, id)
+
   var changed = batch_to_change(state, tx, id)
   changed.cancel(tx.now)
   save(edit state, tx, id, changed, :canceled)
 }
 
 pub fn decide(edit state: State, tx: Tx, id: Str, verdict: Verdict, note: Note) {
+  claim if succeeds {
+    state.batches.row(id)?.decision == Decision { verdict, lead: tx.user_id, at: tx.now, note }
+  }
+
+  // No batch is held for good, since any lead can give it any verdict.
+  claim if access.is_lead(tx.role)
+      and (old state).batches.row(id) is some(was)
+      and was.is_held(tx.now) {
+    succeeds and state.batches.row(id)?.is_held(tx.now) == false
+  }
+
+  claim state.batches.differs_only_at((old state).batches, id)
+
   var changed = batch_to_change(state, tx, id)
   changed.decide(Decision { verdict, lead: tx.user_id, at: tx.now, note })
   save(edit state, tx, id, changed, :decided(verdict, note))
