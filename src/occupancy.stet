@@ -37,6 +37,14 @@ pub spec fn State.fits_from(self, now: Moment) -> Bool {
   }
 }
 
+// Trays are only added where they fit. Unlike `fits_from`, this covers a booking's minutes in the
+// past, and doesn't depend on the clock or on the rows that were saved before.
+pub spec fn State.only_fills_free_room(self, before: State) -> Bool {
+  every kind: Kind, name: Text, at: Moment {
+    @booked(kind, name, at) <= max(before.booked(kind, name, at), @capacity(kind, name))
+  }
+}
+
 // Whether the batch `id` could have this booking in place of any that it has. That takes a station
 // that was set up, a place in its quota, and room beside the other batches at every moment.
 pub spec fn State.has_room_for(self, id: Str, trays: Int, kind: Kind, wanted: Booking) -> Bool {

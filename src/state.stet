@@ -75,7 +75,9 @@ pub State is saved_state.Stored {
       saved is some(row) and after.has_room(was, row, :rack) and after.has_room(was, row, :deck)
     })
 
-    tx.guard_rule("a batch is kept, and its new bookings fit their stations", bookings_fit)
+    kept_bookings_fit =
+      tx.keeps_rule("a batch is kept, and its new bookings fit their stations", bookings_fit)
+    proved require kept_bookings_fit
 
     capacities_fit = capacities.all_changes(before.capacities, ((kind_name, name), _, saved) => {
       saved is some(capacity)
@@ -83,11 +85,14 @@ pub State is saved_state.Stored {
         and after.peak(kind, name, tx.now, none).trays <= capacity
     })
 
-    tx.guard_rule("a station is kept, with room for what's booked from now on", capacities_fit)
+    kept_capacities_fit =
+      tx.keeps_rule("a station is kept, with room for what's booked from now on", capacities_fit)
+    proved require kept_capacities_fit
 
     // A new kitchen fits, and every change keeps it so, even without the two guards above.
     if not tx.skips_proof {
       proved require if before.fits_from(tx.now) { after.fits_from(tx.now) }
+      proved require after.only_fills_free_room(before)
     }
 
     in_right_hands = batches.all_changes(before.batches, (_, was, saved) => match was {
