@@ -24,5 +24,9 @@ test "dough may go in exactly at its limit, and not a microsecond later" {
 
 // A batch that its own methods wouldn't make, for the tests that break a rule on purpose.
 pub fn forged(dough: Batch, progress: Progress, decision: Decision?) -> Batch {
+  // It still has to meet the claims on Batch.
+  require progress is not :baking(_, _, _) | :baked(_, _, _, _)
+  require not (progress is :planned | :reworking and decision?.verdict == some(:bake))
+
   Batch { ..dough, progress, decision }
 }
