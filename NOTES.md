@@ -10,6 +10,9 @@
 - **May a stage really run outside its booking?** We say yes. A booking is a plan and a record is a
   fact, so an early start or an overrun is recorded as it happened, and doesn't move the booking.
   Capacity limits what's booked.
+- **Does the past part of a changed booking have to fit today's capacity?** We say yes, which is the
+  cautious answer. So once a capacity is lowered, making a booking that's under way longer or shorter
+  can be refused because of an earlier one that was never closed. Giving it a start of now gets past that.
 
 ## Rules that must always hold
 1. No rack or deck is ever booked for more trays than it holds, even when two of us claim it at once.

@@ -1,6 +1,6 @@
 // Scenes about booking a batch, and what happens to it afterward.
 import tasks
-import server/scenarios { move_clock }
+import server/scenarios { move_clock, power_loss, start }
 import ./main
 import ./scene {
   at, book, capacity, outcome, limits, person, plan, replan, step, call_off, rule_on,
@@ -300,5 +300,118 @@ test "a time that couldn't be shown as RFC 3339 is refused" {
     id = book(ann, 1, usual.replace(at(90), "9999-12-31T23:59:59Z")).text_at("id")
     too_early = `{"step":"start_proof","at":"0000-01-01T00:00:00+23:00"}`
     expect ann.post("/batches/{id}/steps", too_early).status() == 400
+  })
+}
+
+// All that anyone can read about the kitchen and these batches.
+fn everything(ids: [Text]) -> List<Text> {
+  var paths: List<Text> = ["/recipes", "/racks", "/decks", "/batches", "/batches/held"]
+  paths += ["/racks/r1", "/racks/r2", "/decks/d1", "/decks/d2"]
+  paths += ids.map(id => "/batches/{id}/history")
+  paths.map(path => {
+    reply = person("bo").get(path)
+    expect reply.status() == 200
+    copy reply.body
+  })
+}
+
+fn expect_kept(reply: scenarios.Reply, id: Text) {
+  expect reply.status() < 300
+  confirmed = everything([id])
+  power_loss()
+  start([])
+  expect everything([id]) == confirmed
+}
+
+test "each kind of change outlasts a power failure just after it's confirmed" {
+  in_kitchen(() => {
+    (ann, lea) = (person("ann"), person("lea"))
+    booked = book(ann, 4, plan((0, 60), (60, 90)))
+    id = booked.text_at("id")
+    expect_kept(booked, id)
+    expect_kept(lea.put("/decks/d2", capacity(4)), id)
+    expect_kept(lea.put("/recipes/rye", limits(30, 80)), id)
+    expect_kept(step(ann, id, "start_proof", -100), id)
+    expect_kept(rule_on(lea, id, "bake"), id)
+    expect_kept(rule_on(lea, id, "rework"), id)
+    expect_kept(replan(ann, id, plan((5, 65), (65, 95), "r2", "d2")), id)
+
+    // The room that it took is still taken.
+    expect outcome(book(ann, 1, plan((5, 65), (65, 95), deck: "d2"))) == "409 deck_full"
+    expect_kept(call_off(ann, id), id)
+  })
+}
+
+test "the history shows each plan, time and decision that the batch has since dropped" {
+  in_kitchen(() => {
+    (ann, id) = (person("ann"), held_rye())
+    _ = rule_on(person("lea"), id, "bake", "still has spring")
+    move_clock(10m)
+    _ = rule_on(person("max"), id, "rework", "collapsed")
+    _ = replan(ann, id, plan((110, 170), (170, 200), "r2", "d2"))
+    _ = call_off(person("lea"), id)
+    history = ann.get("/batches/{id}/history")
+    lines = [
+      ("ann", "booked"),
+      ("ann", "start_proof"),
+      ("ann", "end_proof"),
+      ("lea", "decided"),
+      ("max", "decided"),
+      ("ann", "rescheduled"),
+      ("lea", "canceled"),
+    ]
+
+    expect history.int_at("items.size") == lines.size
+    for index, (who, event) in lines {
+      expect history.text_at("items.{index}.by") == who
+      expect history.text_at("items.{index}.event") == event
+    }
+
+    expect history.json_at("items.0.plan") == plan((0, 60), (60, 90))
+    expect history.json_at("items.5.plan") == plan((110, 170), (170, 200), "r2", "d2")
+    expect history.text_at("items.2.happened_at") == at(60)
+    for (index, verdict, note, minute) in [
+      (3, "bake", "still has spring", 100),
+      (4, "rework", "collapsed", 110),
+    ] {
+      expect history.text_at("items.{index}.verdict") == verdict
+      expect history.text_at("items.{index}.note") == note
+      expect at(minute) <= history.text_at("items.{index}.at") < at(minute + 1)
+    }
+  })
+}
+
+test "when two batches move to the same deck as a third is booked there, the losers keep theirs" {
+  in_kitchen(() => {
+    (ann, bo) = (person("ann"), person("bo"))
+    (bakers, before) = ([ann, bo], [plan((0, 60), (60, 90)), plan((30, 90), (90, 120))])
+    ids = [book(ann, 4, before[0]).text_at("id"), book(bo, 4, before[1]).text_at("id")]
+    wanted = plan((0, 60), (60, 90), "r2", "d2")
+    outcomes = simulate(only: [], () => tasks.map_index(3, i => {
+      outcome(
+        if i < 2 { replan(bakers[i], ids[i], wanted) } else { book(person("lea"), 4, wanted) }
+      )
+    }))
+
+    expect outcomes.count(each => each == "409 deck_full") == 2
+    for path in ["/racks/r2", "/decks/d2"] { expect ann.get(path).int_at("bookings.size") == 1 }
+    for i, id in ids {
+      has_moved = outcomes[i] == "200"
+      expect ann.get("/batches/{id}").json_at("plan") == if has_moved { wanted } else { before[i] }
+      for path in ["/racks/r1", "/decks/d1"] { expect ann.get(path).contains(id) == not has_moved }
+    }
+  })
+}
+
+// NOTES.md asks whether this is wanted.
+test "a changed booking has to fit today's capacity even where it's past, unless it starts anew" {
+  in_kitchen(() => {
+    (ann, id) = (person("ann"), start_rye())
+    expect outcome(book(person("bo"), 6, plan((0, 30), (30, 60)))) == "201"
+    move_clock(40m)
+    expect outcome(person("lea").put("/racks/r1", capacity(4))) == "200"
+    expect outcome(replan(ann, id, plan((0, 60), (70, 100)))) == "200"
+    expect outcome(replan(ann, id, plan((0, 70), (70, 100)))) == "409 rack_full"
+    expect outcome(replan(ann, id, plan((40, 70), (70, 100)))) == "200"
   })
 }

@@ -62,6 +62,13 @@ test "the server won't start if a baker has a lead's token" {
   })
 }
 
+test "the server won't start if two leads have one token, as a decision could get either name" {
+  same = ["LEAD_TOKENS=lea:token-0123456789abcdef,max:token-0123456789abcdef"]
+  scenarios.run(main, autostart: false, settings: same, () => {
+    expect start_command("").wait_for_exit(5s) == 2
+  })
+}
+
 fn book_once(i: Int) -> scenarios.Reply {
   book(person("ann").with_header("idempotency-key", "key-{i}"), 3, plan((0, 60), (60, 90)))
 }

@@ -2,6 +2,7 @@
 // model counts time in ticks of ten minutes, and adds up the trays at every tick.
 import random
 import ./schedule { Window }
+import ./views
 
 data Slot { station: Int, start: Int, end: Int }
 
@@ -195,10 +196,21 @@ fn run(edit state: State, edit ids: List<Text>, tx: Tx, action: Action) {
 }
 
 fn compare(state: State, ids: [Text], model: Model) {
+  now = moment(model.now)
+  listed_as_held = state.batches.all_by(it => it.held_after).before(now).keys()
   for index, dough in model.doughs {
     real = state.batches.get(ids[index]) else panic("a batch is missing")
-    expect real.is_held(moment(model.now))
-      == (dough.is_too_risen(model.now) and not dough.is_approved)
+    is_held = dough.is_too_risen(model.now) and not dough.is_approved
+    expect real.is_held(now) == is_held and listed_as_held.has(ids[index]) == is_held
+
+    shown = views.show_batch(ids[index], real, now)
+    expect (shown.status == "held") == is_held
+    views.Recorded { start_proof, end_proof, start_bake, end_bake } = shown.recorded
+    for step, at in [start_proof, end_proof, start_bake, end_bake] {
+      expect at
+        == if dough.is_dropped { none } else { dough.times.get(step).map(tick => moment(tick)) }
+    }
+
     for stage, slot in dough.slots {
       expected = if dough.holds(stage) { some(booking_of(slot)) } else { none }
       expect real.booking(kind_of(slot.station)) == expected
