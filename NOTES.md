@@ -20,7 +20,7 @@
 3. Overproofed dough never goes into the oven unless a lead has decided to bake it, and dough that's
    within its limit is never held back. That limit is its own recipe's.
 4. Only a lead sets a capacity, sets a recipe's limits or decides about overproofed dough, and each
-   decision is kept with that lead's name.
+   decision is carried out, and is kept with its verdict and that lead's name.
 5. Nobody but me or a lead changes my batch.
 6. Whatever happened to a batch stays in its history, and what the service confirmed survives a crash.
 7. A time that was recorded is never rewritten, and dough never goes back from the oven.

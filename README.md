@@ -54,25 +54,45 @@ to 200. A refusal has an `error`, such as `deck_full`, and a `message`. To retry
 it with an `Idempotency-Key` header.
 
 ## What's proved, and what isn't
-These are proved for every route. They take the store's word that it makes changes one at a time and
-saves nothing of one that fails, and sign-in's word for who is asking.
-- No change leaves a rack or deck booked beyond its capacity, at any moment from then on.
+### Proved for every route
+These take the store's word that it makes changes one at a time and saves nothing of one that fails,
+and sign-in's word for who is asking. They go by the machine's clock, so setting that back can release
+a held batch, or bring back a booking that had passed before its station's capacity was lowered.
+- No change adds trays to a rack or a deck at a moment when they don't fit, or lowers a capacity below
+  what's booked from then on.
+- A batch holds its rack until its proof ends and its deck until its bake ends, unless it's canceled,
+  discarded or sent to be reworked, which gives up both. It never has a rack without a deck.
+- A new rise takes the limit that the batch's recipe has then. A batch keeps its recipe and its trays.
 - A batch that went into the oven was within its limit by its recorded times, or a lead had already
   decided to bake it. A held batch stays held until a lead decides, and nothing else restarts a rise.
+- Only overproofed dough gets a verdict, and it gets what the verdict says. Nothing is reworked or
+  discarded without one, and overproofed dough can't be canceled.
+- Steps are recorded in order, and never with a time that's in the future or before the last step's.
+  A recorded time is never rewritten, and dough that's in the oven can only come out baked.
 - Only a lead sets a capacity or a recipe's limits, or makes a decision, and it has that lead's name.
 - Only a batch's baker or a lead changes it, and nobody does once it's baked, discarded or canceled.
-- Each change to a batch adds a line to its history, with the caller's name and the time, and no line
-  is ever changed or removed.
+- Each change to a batch adds one line to its history, with the caller's name and the time. The line
+  tells just what changed: the new plan, the step and its time, the verdict and its note, or the
+  canceling. No line is ever changed, and no line, batch, recipe, rack or deck is ever removed.
 
-These are proved of the functions that decide them, and it's only tested that the routes pass those
-the right values:
-- A rise takes its recipe's limit. Dough is held just when it has risen past that with no decision to
-  bake it, and dough that's off its rack and within its limit can always go in.
-- The check for room refuses a booking only if it would overfill its station, or pass the quota.
+`State.rules` also checks each change before it's saved.
 
-A plan's type has both stages, so one can't be saved alone. Capacity is also checked at run time,
-before each change is saved.
+### Proved of the planner
+These are claims on the functions that the routes call, for the calls that don't panic. It's only
+tested that a route passes on what was sent, and shows what was saved.
+- A batch is booked, or is rescheduled for its baker or a lead, just when the plan meets the rules in
+  NOTES.md and each booking that's new has room, within its station's capacity and quota. It then has
+  that plan, and no other batch has changed.
+- A capacity is refused just when more than that is booked at some moment from now on.
+- Dough is held just when it has risen past its limit with no decision to bake it. Dough that's off its
+  rack and isn't held can go in now, and any lead can give a held batch any verdict.
+- A step, a decision or a canceling that's accepted is saved as it was given.
 
-The rest is only tested: sign-in, the JSON, what a history line says, when bookings are given up, and
-the rules for plans and for the order of steps. The tests compare the planner with a slow model, race
-callers against each other, and crash the server as it writes.
+### Only tested
+- Sign-in, the JSON, the lists, and which error a refusal has.
+- That a valid request doesn't panic, and that canceling, or a step other than going into the oven now,
+  is accepted when it should be.
+- That callers who act at once are served one at a time, and that what was confirmed survives a crash.
+
+The tests compare the planner with a slow model, break each rule on purpose, race callers against each
+other, and crash the server as it writes.
