@@ -73,6 +73,7 @@ pub fn is_told_by(was: Batch?, row: Batch, line: Entry) -> Bool {
     else return line.event == :booked(row.plan)
       and row.progress is :planned
       and row.decision is none
+
   (same_plan, same_decision) = (row.plan == earlier.plan, row.decision == earlier.decision)
   match line.event {
     :booked(_) => false

@@ -339,3 +339,25 @@ test "a line of history doesn't skip a number, or belong to no batch" {
     expect broken_rule(busy_kitchen(), "ann", state => state.history.put(key, line)) == untrue_line
   }
 }
+
+test "a new batch's history begins with its own plan" {
+  other_plan: batch.Event = :booked(moved(dough(1)).plan)
+  for event in [other_plan, :rescheduled(dough(1).plan)] {
+    expect broken_rule(
+      busy_kitchen(),
+      "ann",
+      state => save_as(edit state, "ann", "b", dough(1), event),
+    ) == untrue_line
+  }
+}
+
+test "a step isn't dated before the last one, or before the rework that it follows" {
+  rule = "a step is recorded in its turn, once it's taken"
+  rising = with_steps([-60])
+  rise = rising.rise() else panic("it has begun to rise")
+  expect broken_by("ann", rising, batch.forged(rising, :proofed(rise, minute(-61)), none)) == rule
+
+  reworked = batch.forged(dough(4), :planned, by_lea(:rework))
+  expect broken_by("ann", reworked, batch.forged(reworked, rising.progress, reworked.decision))
+    == rule
+}
