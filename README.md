@@ -60,8 +60,8 @@ and sign-in's word for who is asking. They go by the machine's clock, so setting
 a held batch, or bring back a booking that had passed before its station's capacity was lowered.
 - No change adds trays to a rack or a deck at a moment when they don't fit, or lowers a capacity below
   what's booked from then on.
-- A batch holds its rack until its proof ends and its deck until its bake ends, unless it's canceled,
-  discarded or sent to be reworked, which gives up both. It never has a rack without a deck.
+- A batch's rack booking is open until its proof ends, and its deck booking until its bake ends, unless
+  it's canceled, discarded or sent to be reworked, which closes both. It never has a rack without a deck.
 - A new rise takes the limit that the batch's recipe has then. A batch keeps its recipe and its trays.
 - A batch that went into the oven was within its limit by its recorded times, or a lead had already
   decided to bake it. A held batch stays held until a lead decides, and nothing else restarts a rise.
@@ -85,7 +85,8 @@ tested that a route passes on what was sent, and shows what was saved.
   that plan, and no other batch has changed.
 - A capacity is refused just when more than that is booked at some moment from now on.
 - Dough is held just when it has risen past its limit with no decision to bake it. Dough that's off its
-  rack and isn't held can go in now, and any lead can give a held batch any verdict.
+  rack and isn't held can go in now, unless the clock has been set back. Any lead can give a held batch
+  any verdict.
 - A step, a decision or a canceling that's accepted is saved as it was given.
 
 ### Only tested
