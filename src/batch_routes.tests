@@ -403,15 +403,17 @@ test "when two batches move to the same deck as a third is booked there, the los
   })
 }
 
-// NOTES.md asks whether this is wanted.
-test "a changed booking has to fit today's capacity even where it's past, unless it starts anew" {
+test "after a capacity is lowered, a booking that's under way only needs room for what it adds" {
   in_kitchen(() => {
-    (ann, id) = (person("ann"), start_rye())
-    expect outcome(book(person("bo"), 6, plan((0, 30), (30, 60)))) == "201"
+    (ann, bo, id) = (person("ann"), person("bo"), start_rye())
+    expect outcome(book(bo, 6, plan((0, 30), (30, 60)))) == "201"  // Bo never closes this one.
     move_clock(40m)
     expect outcome(person("lea").put("/racks/r1", capacity(4))) == "200"
+    expect outcome(book(bo, 1, plan((80, 110), (110, 140)))) == "201"
     expect outcome(replan(ann, id, plan((0, 60), (70, 100)))) == "200"
-    expect outcome(replan(ann, id, plan((0, 70), (70, 100)))) == "409 rack_full"
+    expect outcome(replan(ann, id, plan((0, 50), (70, 100)))) == "200"
+    expect outcome(replan(ann, id, plan((0, 80), (80, 110)))) == "200"
+    expect outcome(replan(ann, id, plan((0, 81), (81, 110)))) == "409 rack_full"
     expect outcome(replan(ann, id, plan((40, 70), (70, 100)))) == "200"
   })
 }
