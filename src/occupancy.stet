@@ -46,14 +46,15 @@ pub spec fn State.only_fills_free_room(self, before: State) -> Bool {
 }
 
 // Whether the batch `id` could have this booking in place of any that it has. That takes a station
-// that was set up, a place in its quota, and room beside the other batches at every moment.
+// that was set up, a place in its quota, and room at each moment that it would make fuller.
 pub spec fn State.has_room_for(self, id: Str, trays: Int, kind: Kind, wanted: Booking) -> Bool {
   own = if @batches.row(id) is some(row) { bookings_on(row, kind, wanted.station) } else { 0 }
   @capacities.row(station_key(kind, wanted.station)) is not none
     and @open_bookings(kind, wanted.station) - own < 5_000
     and every at: Moment {
       if wanted.window.start <= at < wanted.window.end {
-        @booked_by_others(id, kind, wanted.station, at) + trays <= @capacity(kind, wanted.station)
+        @booked_by_others(id, kind, wanted.station, at) + trays
+          <= max(@booked(kind, wanted.station, at), @capacity(kind, wanted.station))
       }
     }
 }

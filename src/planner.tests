@@ -65,8 +65,20 @@ fn Model.fits(self, slot: Slot) -> Bool {
   true
 }
 
+// Whether the slot's station is overbooked at a tick when it's fuller than it was `before`.
+fn Model.overfills(self, before: Model, slot: Slot) -> Bool {
+  for tick in slot.start..slot.end {
+    trays = @trays_on(slot.station, tick)
+    if trays > @capacities[slot.station] and trays > before.trays_on(slot.station, tick) {
+      return true
+    }
+  }
+
+  false
+}
+
 fn Model.move(edit self, index: Int, slots: [Slot]) -> Bool {
-  was = copy @doughs[index]
+  (unmoved, was) = (copy self, copy @doughs[index])
   if was.is_dropped or was.times.size == 4 { return false }
   (rack, deck) = (slots[0], slots[1])
   if was.times.size < 2 and rack.end > deck.start { return false }
@@ -80,7 +92,7 @@ fn Model.move(edit self, index: Int, slots: [Slot]) -> Bool {
     if not was.needs_plan and slot == before { continue }
     if not was.needs_plan and not was.holds(stage) { return false }
     keeps_start = was.holds(stage) and slot.station == before.station and slot.start == before.start
-    if (slot.start < @now and not keeps_start) or not @fits(slot) { return false }
+    if (slot.start < @now and not keeps_start) or @overfills(unmoved, slot) { return false }
   }
 
   true
@@ -145,7 +157,7 @@ fn Model.draw(self, edit rng: random.Rng) -> Action {
   index = @doughs.size - 1 - rng.below(min(@doughs.size, 4))
   dough = @doughs[index]
   held = dough.slots[0]
-  match rng.below(20) {
+  match rng.below(24) {
     0..=3 => :wait
     4 => :set_capacity(rng.below(4), 1 + rng.below(5))
     5 => :set_recipe(rng.below(3), 2 + rng.below(3))
@@ -155,6 +167,13 @@ fn Model.draw(self, edit rng: random.Rng) -> Action {
     10 => :cancel(index)
     11..=13 => :decide(index, Verdict.all[rng.below(3)])
     14 => :record(index, rng.below(4), @now + rng.below(2))
+    15 | 16 => :set_capacity(dough.slots[rng.below(2)].station, dough.trays)
+    17 | 18 => {
+      var slots = copy dough.slots
+      edit slot = slots[rng.below(2)]
+      slot.end = max(slot.start + 1, slot.end - 1 + 2 * rng.below(2))
+      :move(index, slots)
+    }
     else => :record(index, dough.times.size % 4, @now - rng.below(4))
   }
 }
@@ -218,6 +237,11 @@ fn compare(state: State, ids: [Text], model: Model) {
   }
 }
 
+// Whether a move changed a booking whose past minutes no longer fit, as a capacity was lowered.
+fn Model.has_moved_past_excess(self, before: Model, index: Int, slots: [Slot]) -> Bool {
+  [0, 1].any(stage => slots[stage] != before.doughs[index].slots[stage] and not @fits(slots[stage]))
+}
+
 test "the planner allows and refuses just what the model does" {
   var seen = Set<Text>()
   for seed in 0..40 {
@@ -241,6 +265,10 @@ test "the planner allows and refuses just what the model does" {
       expect is_allowed
       saved_state.run_rules(state, next, edit tx)
       expect tx.broken_rule is none
+      if action is :move(index, slots) and next_model.has_moved_past_excess(model, index, slots) {
+        seen.add("moved_past_excess")
+      }
+
       state = next
       model = next_model
       compare(state, ids, model)
@@ -250,9 +278,9 @@ test "the planner allows and refuses just what the model does" {
     }
   }
 
-  // The runs reached each kind of refusal, and baked some dough that a lead had approved.
+  // The runs reached each kind of refusal, and the two rarest kinds of success.
   expect seen.keys().sorted().join(" ")
-    == "already_approved already_booked baked deck_full in_the_future in_the_past not_held "
-      + "out_of_order overproofed proof_too_short rack_full too_early too_late would_overproof "
-      + "wrong_step"
+    == "already_approved already_booked baked deck_full in_the_future in_the_past "
+      + "moved_past_excess not_held out_of_order overproofed proof_too_short rack_full too_early "
+      + "too_late would_overproof wrong_step"
 }
