@@ -10,9 +10,6 @@
 - **May a stage really run outside its booking?** We say yes. A booking is a plan and a record is a
   fact, so an early start or an overrun is recorded as it happened, and doesn't move the booking.
   Capacity limits what's booked.
-- **Does the past part of a changed booking have to fit today's capacity?** We say yes, which is the
-  cautious answer. So once a capacity is lowered, making a booking that's under way longer or shorter
-  can be refused because of an earlier one that was never closed. Giving it a start of now gets past that.
 
 ## Rules that must always hold
 1. No rack or deck is ever booked for more trays than it holds, even when two of us claim it at once.
@@ -30,6 +27,8 @@
   risen for exactly its limit hasn't overproofed.
 - A new booking may start at most five minutes ago. A new plan may keep an earlier start on the same
   rack or deck.
+- A new plan only needs room for the time that it adds on a rack or a deck, including any in the past.
+  So a booking that only gets shorter is never refused for room, even after a capacity is lowered.
 - The bake can't be booked to start before the proof's booking ends, until the proof has really ended.
 - Until dough starts to rise, its plan has to give it the recipe's minimum on the rack, and reach the
   oven within the maximum. After that it may be rebooked freely, and is held if it overproofs.

@@ -81,7 +81,7 @@ a held batch, or bring back a booking that had passed before its station's capac
 These are claims on the functions that the routes call, for the calls that don't panic. It's only
 tested that a route passes on what was sent, and shows what was saved.
 - A batch is booked, or is rescheduled for its baker or a lead, just when the plan meets the rules in
-  NOTES.md and each booking that's new has room, within its station's capacity and quota. It then has
+  NOTES.md and the time that it adds has room, within its station's capacity and quota. It then has
   that plan, and no other batch has changed.
 - A capacity is refused just when more than that is booked at some moment from now on.
 - Dough is held just when it has risen past its limit with no decision to bake it. Dough that's off its

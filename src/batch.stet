@@ -3,7 +3,7 @@ import error
 import server/store
 import ./kitchen { Kind, Minutes, Name, Recipe }
 import ./plan { Booking, Plan }
-import ./schedule { Trays }
+import ./schedule { Trays, Window }
 
 // When the proof really started, and the recipe's limit when that was recorded.
 pub data Rise { started: Moment, limit: Minutes }
@@ -91,8 +91,15 @@ pub fn Batch.booking(self, kind: Kind) -> Booking? {
 // That booking, unless the batch already held it when it was `was`.
 pub fn Batch.new_booking(self, was: Batch?, kind: Kind) -> Booking? {
   booking = try @booking(kind)
-  is_kept = was is some(earlier) and earlier.booking(kind) == booking and earlier.trays == @trays
-  if is_kept { none } else { booking }
+  if @time_held(was, kind) == booking.window { none } else { booking }
+}
+
+// The time that these trays already had on that booking's station, when the batch was `was`.
+pub fn Batch.time_held(self, was: Batch?, kind: Kind) -> Window? {
+  earlier = try was
+  held = try earlier.booking(kind)
+  had_room = held.station == @plan.booking(kind).station and earlier.trays >= @trays
+  if had_room { held.window } else { none }
 }
 
 // The rise that's going on now, if there is one.

@@ -161,3 +161,32 @@ pub fn State.peak(self, kind: Kind, name: Str, from: Moment, until: Moment?) -> 
 
   schedule.peak(@holds(kind, name), from, until)
 }
+
+// A moment of a booking when its station has more than `capacity` trays. The time that was already
+// `held` is left out, since a capacity may have been lowered below what was booked in the past.
+pub fn State.find_excess(
+  self,
+  kind: Kind,
+  booking: Booking,
+  held: Window?,
+  capacity: Int,
+) -> Peak? {
+  claim (result is none) == every at: Moment {
+    if booking.adds(at, held) { @booked(kind, booking.station, at) <= capacity }
+  }
+
+  (name, start, end) = (booking.station, booking.window.start, booking.window.end)
+  skipped = held else return @peak_over(capacity, kind, name, start, end)
+  @peak_over(capacity, kind, name, start, min(end, skipped.start))
+    else @peak_over(capacity, kind, name, max(start, skipped.end), end)
+}
+
+fn State.peak_over(self, limit: Int, kind: Kind, name: Str, from: Moment, until: Moment) -> Peak? {
+  claim (result is none) == every at: Moment {
+    if from <= at < until { @booked(kind, name, at) <= limit }
+  }
+
+  if until <= from { return none }
+  fullest = @peak(kind, name, from, until)
+  if fullest.trays > limit { fullest } else { none }
+}

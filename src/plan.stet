@@ -5,6 +5,11 @@ import ./schedule { Window }
 
 pub data Booking { station: Name, window: Window }
 
+// Whether a booking takes a moment that its batch didn't already hold on that station.
+pub spec fn Booking.adds(self, at: Moment, held: Window?) -> Bool {
+  @window.start <= at < @window.end and not (held is some(was) and was.start <= at < was.end)
+}
+
 // A batch's two stages. There's no way to write down just one of them.
 pub data Plan { rack: Booking, deck: Booking }
 

@@ -6,7 +6,7 @@ import ./access
 import ./batch { Batch, Decision, Entry, Event, Note, Step, Verdict }
 import ./kitchen { Capacity, Kind, Name, Recipe, station_key }
 import ./plan { Booking, Plan }
-import ./schedule { Trays }
+import ./schedule { Trays, Window }
 import ./state { State }
 
 // This keeps the search for a station's fullest moment quick.
@@ -156,7 +156,7 @@ spec fn can_hold(state: State, id: Str, saved: Batch, kind: Kind) -> Bool {
   wanted = saved.open_booking(kind) else return true
   (state.batches.row(id) is some(was)
       and was.open_booking(kind) == wanted
-      and was.trays == saved.trays)
+      and was.trays >= saved.trays)
     or state.has_room_for(id, saved.trays, kind, wanted)
 }
 
@@ -170,8 +170,14 @@ fn save(edit state: State, tx: Tx, id: Str, saved: Batch, take event: Event) {
 
   was = state.batches.get(id)
   state.batches.put(id, saved)
-  if saved.new_booking(was, :rack) is some(booking) { check_room(state, :rack, booking) }
-  if saved.new_booking(was, :deck) is some(booking) { check_room(state, :deck, booking) }
+  if saved.new_booking(was, :rack) is some(booking) {
+    check_room(state, :rack, booking, saved.time_held(was, :rack))
+  }
+
+  if saved.new_booking(was, :deck) is some(booking) {
+    check_room(state, :deck, booking, saved.time_held(was, :deck))
+  }
+
   number = state.history.count_under(id)
   state.history.insert((id, number), Entry { by: tx.user_id, at: tx.now, event })
 }
@@ -184,13 +190,13 @@ fn find_recipe(state: State, name: Str) -> Recipe {
   state.recipes.get(name) else fail error.bad_request("there's no such recipe", code: "no_recipe")
 }
 
-// Fails if there's no room for a booking, which `state` already counts.
-fn check_room(state: State, kind: Kind, booking: Booking) {
+// Fails if there's no room for what a booking adds to the time `held`. `state` already counts it.
+fn check_room(state: State, kind: Kind, booking: Booking, held: Window?) {
   // Room that's free is only refused by the quota.
   claim if state.capacities.has(station_key(kind, booking.station))
       and state.open_bookings(kind, booking.station) <= max_open_bookings {
     succeeds == every at: Moment {
-      if booking.window.start <= at < booking.window.end {
+      if booking.adds(at, held) {
         state.booked(kind, booking.station, at) <= state.capacity(kind, booking.station)
       }
     }
@@ -205,8 +211,7 @@ fn check_room(state: State, kind: Kind, booking: Booking) {
     )
   }
 
-  fullest = state.peak(kind, booking.station, booking.window.start, booking.window.end)
-  if fullest.trays > capacity {
+  if state.find_excess(kind, booking, held, capacity) is some(fullest) {
     fail error.conflict(
       "the {kind} holds {capacity} trays, and this would put {fullest.trays} on it at {fullest.at}",
       code: "{kind}_full",

@@ -8,7 +8,7 @@ import ./batch { Batch, Entry }
 import ./changes
 import ./kitchen { Capacity, Kind, Recipe, station_key }
 import ./plan { Booking }
-import ./schedule { Hold, Peak }
+import ./schedule { Hold, Peak, Window }
 
 // A booking is only stored in its batch, so a station's schedule is found through `station`.
 pub data BatchIndexes {
@@ -37,11 +37,11 @@ pub State is store.Tables
 
 pub const database = saved_state.Database<State>.new()
 
-// Whether a batch's booking is one that it already held, or else is within its station's capacity.
+// Whether a batch's booking is within its station's capacity, apart from time that it already held.
 fn State.has_room(self, was: Batch?, saved: Batch, kind: Kind) -> Bool {
   booking = saved.new_booking(was, kind) else return true
   capacity = @capacities.get(station_key(kind, booking.station)) else return false
-  @peak(kind, booking.station, booking.window.start, booking.window.end).trays <= capacity
+  @find_excess(kind, booking, saved.time_held(was, kind), capacity) is none
 }
 
 // Whether the batch's decision is one that a lead is making in this change.

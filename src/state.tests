@@ -84,6 +84,30 @@ test "no change overbooks a station, or removes a batch" {
   expect broken_rule(busy_kitchen(), "ann", state => state.batches.remove("a")) == rule
 }
 
+test "a batch needs room for the time that it adds, and not for what it already held" {
+  rule = "a batch is kept, and its new bookings fit their stations"
+  var overfull = busy_kitchen()
+  overfull.capacities.put(station_key(:deck, "d"), 3)
+  overfull.capacities.put(station_key(:deck, "other"), 3)
+  for (station, start, end, fits) in [
+    ("d", 60, 119, true),
+    ("d", 61, 120, true),
+    ("d", 59, 120, false),
+    ("d", 60, 121, false),
+    ("other", 60, 119, false),
+  ] {
+    deck = Booking {
+      station: kitchen.Name.of(station) else panic("it's a name"),
+      window: Window { start: minute(start), end: minute(end) },
+    }
+
+    row = Batch("ann", "rye", 4, Plan { ..dough(4).plan, deck })
+    expect broken_rule(overfull, "ann", state => {
+      save_as(edit state, "ann", "a", row, :rescheduled(row.plan))
+    }) == if fits { none } else { some(rule) }
+  }
+}
+
 test "no change takes away room that's booked" {
   rule = "a station is kept, with room for what's booked from now on"
   key = station_key(:deck, "d")
