@@ -284,3 +284,19 @@ test "the planner allows and refuses just what the model does" {
       + "moved_past_excess not_held out_of_order overproofed proof_too_short rack_full too_early "
       + "too_late would_overproof wrong_step"
 }
+
+// A baker's clock may give microseconds, but the store rounds `tx.now` down to the millisecond.
+test "a step that was taken a moment ago isn't refused as being in the future" {
+  var state = State {}
+  tx = saved_state.fake_tx("ann", moment(0), access.baker_role)
+  state.recipes.put("rye", Recipe { min_proof: 10, max_proof: 30 })
+  for kind in Kind.all { state.capacities.put(station_key(kind, "s0"), 4) }
+  slots = [Slot { station: 0, start: 0, end: 1 }, Slot { station: 2, start: 1, end: 2 }]
+  add_batch(edit state, tx, "a", "rye", 1, plan_of(slots))
+  for step in Step.all {
+    var unsaved = copy state
+    expect record(edit unsaved, tx, "a", step, tx.now + 1ms) fails e and e.code == "in_the_future"
+    record(edit state, tx, "a", step, tx.now + 999us)
+    expect state.batches.get("a")?.time_of(step) == tx.now
+  }
+}
