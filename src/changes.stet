@@ -34,7 +34,7 @@ pub fn steps_are_in_order(was: Batch?, row: Batch, now: Moment) -> Bool {
 }
 
 // Dough that was reworked can't have begun to rise again before a lead said so.
-fn is_next(was: Batch, step: Step, at: Moment) -> Bool {
+pub fn is_next(was: Batch, step: Step, at: Moment) -> Bool {
   match (step, was.progress) {
     (:start_proof, :planned) => (was.decision?.at else at) <= at
     (:end_proof, :proofing(rise)) => rise.started <= at

@@ -4,6 +4,7 @@ import error
 import server/saved_state { Tx }
 import ./access
 import ./batch { Batch, Decision, Entry, Event, Note, Step, Verdict }
+import ./changes
 import ./kitchen { Capacity, Kind, Name, Recipe, station_key }
 import ./plan { Booking, Plan }
 import ./schedule { Trays, Window }
@@ -93,18 +94,26 @@ pub fn reschedule(edit state: State, tx: Tx, id: Str, plan: Plan) {
   save(edit state, tx, id, changed, :rescheduled(plan))
 }
 
+// `tx.now` is rounded down, so the true time may be anywhere in the millisecond that it begins.
+spec fn may_have_happened(at: Moment, tx: Tx) -> Bool { at.micros() - tx.now.micros() < 1_000 }
+
+// Whether it's this step's turn by then, and no decision that the oven might wait for came later.
+spec fn is_due(dough: Batch, step: Step, at: Moment) -> Bool {
+  changes.is_next(dough, step, at)
+    and (step is not :start_bake or (dough.decision?.at else at) <= at)
+}
+
 pub fn record(edit state: State, tx: Tx, id: Str, step: Step, at: Moment) {
+  claim if succeeds { may_have_happened(at, tx) }
   claim if succeeds { state.batches.row(id)?.time_of(step) == at }
 
-  // Dough that's off its rack can go in now, if it's within its limit or a lead has approved it.
-  claim if step is :start_bake
-      and at == tx.now
-      and (old state).batches.row(id) is some(was)
+  // A step that has been taken is accepted in its turn, unless it puts held dough in the oven.
+  claim if (old state).batches.row(id) is some(was)
       and access.may_change(tx, was)
-      and was.progress is :proofed(_, off_rack)
-      and off_rack <= at
-      and (was.decision?.at else at) <= at {
-    succeeds == not was.is_held(tx.now)
+      and may_have_happened(at, tx)
+      and is_due(was, step, at)
+      and is_due(was, step, tx.now) {
+    succeeds == not (step is :start_bake and was.is_held(tx.now))
   }
 
   claim state.batches.differs_only_at((old state).batches, id)
