@@ -37,7 +37,8 @@
   to be reworked. One whose time has passed stays on its station's list, but takes no room now.
 - Once a stage has ended, its booking can't change, so a new plan has to repeat it as it is.
 - Steps are recorded in order, once each, and can't be corrected. A step's time can't be in the future,
-  before the step that it follows, or before a decision that it needed.
+  before the step that it follows, or before a decision that it needed. The service's clock counts
+  whole milliseconds, so a time within the current one is saved as now.
 - A hold goes by the clock, and not by the time that a baker gives. So a bake that began in time, but
   is only recorded after the limit, needs a lead's decision too.
 - A lead can only decide about overproofed dough that isn't in the oven yet, which may be their own.

@@ -84,15 +84,17 @@ tested that a route passes on what was sent, and shows what was saved.
   NOTES.md and the time that it adds has room, within its station's capacity and quota. It then has
   that plan, and no other batch has changed.
 - A capacity is refused just when more than that is booked at some moment from now on.
-- Dough is held just when it has risen past its limit with no decision to bake it. Dough that's off its
-  rack and isn't held can go in now, unless the clock has been set back. Any lead can give a held batch
-  any verdict.
-- A step, a decision or a canceling that's accepted is saved as it was given.
+- Dough is held just when it has risen past its limit with no decision to bake it. Any lead can give a
+  held batch any verdict.
+- A batch's next step is accepted from its baker or a lead, at any time from its last step and its last
+  decision up to now, unless it would put held dough in the oven or the clock has been set back.
+- A step, a decision or a canceling that's accepted is saved as it was given, except that a time within
+  the current millisecond is saved as now.
 
 ### Only tested
 - Sign-in, the JSON, the lists, and which error a refusal has.
-- That a valid request doesn't panic, and that canceling, or a step other than going into the oven now,
-  is accepted when it should be.
+- That a valid request doesn't panic, and that canceling, or going into the oven at a time before a
+  lead's approval, is accepted when it should be.
 - That callers who act at once are served one at a time, and that what was confirmed survives a crash.
 
 The tests compare the planner with a slow model, break each rule on purpose, race callers against each

@@ -105,7 +105,7 @@ spec fn is_due(dough: Batch, step: Step, at: Moment) -> Bool {
 
 pub fn record(edit state: State, tx: Tx, id: Str, step: Step, at: Moment) {
   claim if succeeds { may_have_happened(at, tx) }
-  claim if succeeds { state.batches.row(id)?.time_of(step) == at }
+  claim if succeeds { state.batches.row(id)?.time_of(step) == min(at, tx.now) }
 
   // A step that has been taken is accepted in its turn, unless it puts held dough in the oven.
   claim if (old state).batches.row(id) is some(was)
@@ -118,9 +118,11 @@ pub fn record(edit state: State, tx: Tx, id: Str, step: Step, at: Moment) {
 
   claim state.batches.differs_only_at((old state).batches, id)
 
+  // A time in this same millisecond counts as now, so that no saved time is ahead of `tx.now`.
+  taken = if at - tx.now < 1ms { min(at, tx.now) } else { at }
   var changed = batch_to_change(state, tx, id)
-  changed.record(step, at, tx.now, recipe_of(state, changed))
-  save(edit state, tx, id, changed, :recorded(step, at))
+  changed.record(step, taken, tx.now, recipe_of(state, changed))
+  save(edit state, tx, id, changed, :recorded(step, taken))
 }
 
 pub fn cancel(edit state: State, tx: Tx, id: Str) {
