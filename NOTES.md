@@ -10,6 +10,17 @@
 - **May a stage really run outside its booking?** We say yes. A booking is a plan and a record is a
   fact, so an early start or an overrun is recorded as it happened, and doesn't move the booking.
   Capacity limits what's booked.
+- **May a booking be moved while its dough is on the rack or in the oven?** We say yes, even to another
+  day, and others can then book the room that the dough is really using. The alternative is that a stage
+  that's under way can only be rebooked to a time that includes now.
+- **May a baker cancel dough that a lead sent to be reworked?** We say yes, and the decision stays on
+  record. The alternative is that only a lead may, until it has begun to rise again.
+- **Should a hold outlast the machine's clock being set back?** We say no, since the clock may have been
+  fast. So dough that's within its limit by the new time is released. The alternative is a clock that
+  never goes back, but then one wrong date in the future would hold all dough and refuse new bookings.
+- **Does a baker need a quota?** We say no, and trust everyone who has a token. One baker can book a deck
+  for years, use up its 5,000 open bookings, or reschedule until the history, which is never deleted, fills
+  the server's memory. A lead can cancel their batches, but only one at a time.
 
 ## Rules that must always hold
 1. No rack or deck is ever booked for more trays than it holds, even when two of us claim it at once.
@@ -45,7 +56,8 @@
   A decision to bake doesn't expire, but a lead may still replace it with rework or discard.
 - Reworked dough gives up both bookings and needs a new plan. Its rise starts again, and needs a new
   decision if it overproofs again.
-- A batch can be canceled until it's in the oven, but not while its dough is overproofed.
+- A batch can be canceled until it's in the oven, but not while its dough is overproofed, unless a lead
+  has sent it to be reworked.
 - A batch's recipe and trays never change. To change them, cancel it and book another.
 - A reworked, discarded or canceled batch's recorded times are only shown in its history.
 - A capacity can't be lowered below what's booked from now on. Nothing is ever deleted, but a
@@ -53,4 +65,5 @@
 - A name is 1 to 64 of a-z, 0-9, - and _. A rack or a deck holds at most 100,000 trays and has at most
   5,000 open bookings, a proofing limit is at most a year, and a note is at most 2,000 bytes.
 - Adding or removing a person takes a restart. Whoever has a name has that name's batches, so don't
-  give it to someone else. The service won't start if a baker and a lead have the same token.
+  give it to someone else. A name that's listed for both a baker and a lead is one person, whose role goes
+  by the token that they send. The service won't start if a baker and a lead have the same token.

@@ -62,11 +62,12 @@ a held batch, or bring back a booking that had passed before its station's capac
   what's booked from then on.
 - A batch's rack booking is open until its proof ends, and its deck booking until its bake ends, unless
   it's canceled, discarded or sent to be reworked, which closes both. It never has a rack without a deck.
+  An open booking needn't cover the time when the dough is really there.
 - A new rise takes the limit that the batch's recipe has then. A batch keeps its recipe and its trays.
 - A batch that went into the oven was within its limit by its recorded times, or a lead had already
   decided to bake it. A held batch stays held until a lead decides, and nothing else restarts a rise.
 - Only overproofed dough gets a verdict, and it gets what the verdict says. Nothing is reworked or
-  discarded without one, and overproofed dough can't be canceled.
+  discarded without one, and overproofed dough can't be canceled unless it was sent to be reworked.
 - Steps are recorded in order, and never with a time that's in the future or before the last step's.
   A recorded time is never rewritten, and dough that's in the oven can only come out baked.
 - Only a lead sets a capacity or a recipe's limits, or makes a decision, and it has that lead's name.

@@ -66,7 +66,7 @@ pub spec fn Batch.open_booking(self, kind: Kind) -> Booking? {
   }
 }
 
-// No dough is left with nowhere to bake, and no deck is given away while there's dough on it.
+// A batch has a deck booking until its bake ends. That needn't cover the time that it really bakes.
 pub proof fn both_stages_or_neither(dough: Batch) {
   claim if dough.progress is :planned { dough.booking(:rack) == dough.plan.rack }
   claim if dough.booking(:rack) is not none

@@ -417,3 +417,38 @@ test "after a capacity is lowered, a booking that's under way only needs room fo
     expect outcome(replan(ann, id, plan((40, 70), (70, 100)))) == "200"
   })
 }
+
+// NOTES.md asks whether each of the next three is wanted.
+test "a booking can be moved away from dough that's in the oven, which frees its deck" {
+  in_kitchen(() => {
+    (ann, bo, id) = (person("ann"), person("bo"), start_rye())
+    expect outcome(book(bo, 2, plan((0, 60), (60, 90)))) == "201"
+    move_clock(30m)
+    expect outcome(book(bo, 4, plan((30, 60), (60, 90), rack: "r2"))) == "409 deck_full"
+    for name in ["end_proof", "start_bake"] { expect outcome(step(ann, id, name)) == "200" }
+    expect replan(ann, id, plan((0, 60), (600, 630))).text_at("status") == "baking"
+    expect outcome(book(bo, 4, plan((30, 60), (60, 90), rack: "r2"))) == "201"
+  })
+}
+
+test "a baker can cancel dough that a lead sent to be reworked, and the decision is kept" {
+  in_kitchen(() => {
+    id = held_rye()
+    expect rule_on(person("lea"), id, "rework").json_at("overproofed") == "true"
+    canceled = call_off(person("ann"), id)
+    expect canceled.text_at("status") == "canceled" and canceled.text_at("decision.lead") == "lea"
+  })
+}
+
+test "setting the clock back releases held dough, unless it left its rack after its limit" {
+  in_kitchen(() => {
+    ann = person("ann")
+    late = book(ann, 2, plan((0, 60), (60, 90))).text_at("id")
+    _ = step(ann, late, "start_proof", 0)
+    benched = held_rye()
+    expect step(ann, late, "end_proof").text_at("status") == "held"
+    move_clock(-20m)
+    expect step(ann, benched, "start_bake").text_at("status") == "baking"
+    expect outcome(step(ann, late, "start_bake")) == "409 too_early"
+  })
+}
