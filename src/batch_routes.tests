@@ -418,16 +418,15 @@ test "after a capacity is lowered, a booking that's under way only needs room fo
   })
 }
 
-// NOTES.md asks whether each of the next three is wanted.
-test "a booking can be moved away from dough that's in the oven, which frees its deck" {
+test "dough that's in the oven keeps its share of a deck" {
   in_kitchen(() => {
     (ann, bo, id) = (person("ann"), person("bo"), start_rye())
     expect outcome(book(bo, 2, plan((0, 60), (60, 90)))) == "201"
     move_clock(30m)
     expect outcome(book(bo, 4, plan((30, 60), (60, 90), rack: "r2"))) == "409 deck_full"
     for name in ["end_proof", "start_bake"] { expect outcome(step(ann, id, name)) == "200" }
-    expect replan(ann, id, plan((0, 60), (600, 630))).text_at("status") == "baking"
-    expect outcome(book(bo, 4, plan((30, 60), (60, 90), rack: "r2"))) == "201"
+    expect outcome(replan(ann, id, plan((0, 60), (600, 630)))) == "409 under_way"
+    expect outcome(book(bo, 4, plan((30, 60), (60, 90), rack: "r2"))) == "409 deck_full"
   })
 }
 
@@ -450,5 +449,117 @@ test "setting the clock back releases held dough, unless it left its rack after 
     move_clock(-20m)
     expect step(ann, benched, "start_bake").text_at("status") == "baking"
     expect outcome(step(ann, late, "start_bake")) == "409 too_early"
+  })
+}
+
+// Ann books 6 trays of a rye that needs no minimum, and records her first steps at these minutes.
+fn begun_batch(plan_json: Str, minutes: [Int]) -> Text {
+  expect outcome(person("lea").put("/recipes/rye", limits(0, 90))) == "200"
+  id = book(person("ann"), 6, plan_json).text_at("id")
+  for index, minute in minutes {
+    expect outcome(step(person("ann"), id, Step.all[index].name, minute)) == "200"
+  }
+
+  id
+}
+
+// Her 6 trays went in a minute ago, and fill d1 until 09:39.
+fn baking_batch() -> Text { begun_batch(plan((-4, -1), (-1, 39)), [-4, -1, -1]) }
+
+fn ask_for_her_deck() -> Text {
+  outcome(book(person("bo"), 6, plan((0, 10), (10, 30), "r2")))
+}
+
+// Ann sends these plans in turn, and each gets the outcome that's beside it.
+fn expect_outcomes(id: Str, plans: [(Text, Str)]) {
+  for (sent, expected) in plans { expect outcome(replan(person("ann"), id, sent)) == expected }
+}
+
+test "nobody can put off a bake that's under way, so its deck stays taken" {
+  in_kitchen(() => {
+    id = baking_batch()
+    before = everything([id])
+    for name in ["ann", "lea"] {
+      for sent in [plan((-4, -1), (1440, 1480)), plan((-4, -1), (10, 50), deck: "d2")] {
+        refusal = replan(person(name), id, sent)
+        expect outcome(refusal) == "409 under_way"
+        expect refusal.text_at("message").starts_with("the bake is under way")
+      }
+    }
+
+    expect everything([id]) == before
+    expect ask_for_her_deck() == "409 deck_full"
+  })
+}
+
+test "a bake that's under way can be given any end that's still to come" {
+  in_kitchen(() => {
+    expect_outcomes(baking_batch(), [
+      (plan((-4, -1), (-4, -2)), "409 under_way"),
+      (plan((-4, -1), (-1, 20)), "200"),
+      (plan((-4, -1), (-1, 60)), "200"),
+    ])
+  })
+}
+
+test "a bake that's under way can move to another deck, which frees the first" {
+  in_kitchen(() => {
+    expect_outcomes(baking_batch(), [(plan((-4, -1), (-1, 39), deck: "d2"), "200")])
+    expect ask_for_her_deck() == "201"
+  })
+}
+
+test "dough that's on its rack keeps that booking, but its bake moves freely" {
+  in_kitchen(() => {
+    id = begun_batch(plan((-4, 40), (40, 70)), [-4])
+    refusal = replan(person("ann"), id, plan((10, 40), (40, 70)))
+    expect outcome(refusal) == "409 under_way"
+    expect refusal.text_at("message").starts_with("the proof is under way")
+    expect_outcomes(id, [
+      (plan((-4, -2), (40, 70)), "409 under_way"),
+      (plan((-4, 40), (1440, 1470)), "200"),
+    ])
+  })
+}
+
+test "a baker who began early can bring the booking forward, but can't put it off" {
+  in_kitchen(() => {
+    expect_outcomes(begun_batch(plan((60, 120), (120, 150)), [0]), [
+      (plan((70, 120), (120, 150)), "409 under_way"),
+      (plan((60, 100), (120, 150)), "200"),
+      (plan((30, 100), (120, 150)), "200"),
+      (plan((-1, 100), (120, 150)), "200"),
+      (plan((30, 100), (120, 150)), "409 under_way"),
+    ])
+  })
+}
+
+test "a booking that was overrun can be repeated, or changed to one that isn't over" {
+  in_kitchen(() => {
+    expect_outcomes(begun_batch(plan((-4, -2), (10, 40)), [-4]), [
+      (plan((-4, -2), (20, 50)), "200"),
+      (plan((-4, -1), (20, 50)), "409 under_way"),
+      (plan((-4, -2), (20, 50), rack: "r2"), "409 under_way"),
+      (plan((-4, 20), (20, 50)), "200"),
+    ])
+  })
+}
+
+test "held or approved dough keeps its rack, until it's sent to be reworked" {
+  in_kitchen(() => {
+    (id, later) = (begun_batch(plan((-4, 40), (40, 70)), [-100]), plan((200, 240), (240, 270)))
+    expect person("ann").get("/batches/{id}").text_at("status") == "held"
+    expect_outcomes(id, [(later, "409 under_way")])
+    expect outcome(rule_on(person("lea"), id, "bake")) == "200"
+    expect_outcomes(id, [(later, "409 under_way")])
+    expect outcome(rule_on(person("lea"), id, "rework")) == "200"
+    expect_outcomes(id, [(later, "200")])
+  })
+}
+
+test "a stage that hasn't started can be put off, though its booking has begun" {
+  in_kitchen(() => {
+    id = begun_batch(plan((-4, 40), (40, 70)), [])
+    expect_outcomes(id, [(plan((200, 240), (240, 270)), "200")])
   })
 }
