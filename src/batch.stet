@@ -164,6 +164,14 @@ pub fn Batch.time_of(self, step: Step) -> Moment? {
   }
 }
 
+// Whether the start of the stage on this kind of station is recorded, and its end isn't yet.
+pub fn Batch.is_under_way(self, kind: Kind) -> Bool {
+  match kind {
+    :rack => @time_of(:start_proof) is not none and @time_of(:end_proof) is none
+    :deck => @time_of(:start_bake) is not none and @time_of(:end_bake) is none
+  }
+}
+
 // Records that a step was taken at `at`, which may be earlier than `now`.
 pub fn Batch.record(edit self, step: Step, at: Moment, now: Moment, recipe: Recipe) {
   claim if succeeds and step is :start_proof {
@@ -223,6 +231,14 @@ pub spec fn Batch.may_move_to(self, plan: Plan, now: Moment, recipe: Recipe) -> 
     and suits_proof
     and @may_start(:deck, plan.deck, now)
     and (@time_of(:start_proof) is not none or plan.suits(recipe))
+    and not @leaves_dough(:rack, plan.rack, now)
+    and not @leaves_dough(:deck, plan.deck, now)
+}
+
+spec fn Batch.leaves_dough(self, kind: Kind, wanted: Booking, now: Moment) -> Bool {
+  held = @plan.booking(kind)
+  is_put_off = not wanted.has_begun(now) and wanted.window.start > held.window.start
+  @is_under_way(kind) and wanted != held and (wanted.has_ended(now) or is_put_off)
 }
 
 spec fn Batch.may_start(self, kind: Kind, wanted: Booking, now: Moment) -> Bool {

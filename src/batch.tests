@@ -30,3 +30,6 @@ pub fn forged(dough: Batch, progress: Progress, decision: Decision?) -> Batch {
 
   Batch { ..dough, progress, decision }
 }
+
+// The same, for a plan that `reschedule` might refuse.
+pub fn with_plan(dough: Batch, plan: Plan) -> Batch { Batch { ..dough, plan } }

@@ -1,7 +1,7 @@
 // What one change may do to one batch, which was `was` and is saved as `row`. `State.rules` holds
 // every route to these. The routes don't call them, so a slip in a route isn't repeated here.
 import ./batch { Batch, Decision, Entry, Step }
-import ./kitchen { Recipe }
+import ./kitchen { Kind, Recipe }
 
 // Another recipe would bring another limit, and the history tells of neither.
 pub fn keeps_its_dough(was: Batch?, row: Batch) -> Bool {
@@ -12,6 +12,16 @@ pub fn keeps_its_dough(was: Batch?, row: Batch) -> Bool {
 pub fn new_rise_takes_limit(was: Batch?, row: Batch, recipe: Recipe?) -> Bool {
   rise = row.rise() else return true
   was?.rise() == rise or recipe?.max_proof == rise.limit
+}
+
+// The booking of a stage that's under way may only change to one that has time left, and that
+// starts by now or by when the old one did. All of the current millisecond counts as now.
+pub fn keeps_its_room(was: Batch?, row: Batch, kind: Kind, now: Moment) -> Bool {
+  earlier = was else return true
+  (held, wanted) = (earlier.plan.booking(kind), row.plan.booking(kind))
+  if not earlier.is_under_way(kind) or wanted == held { return true }
+  (start, end) = (wanted.window.start, wanted.window.end)
+  end - now >= 1ms and (start - now < 1ms or start <= held.window.start)
 }
 
 // Until the dough is in the oven, all of its times may be dropped along with its rise. So a batch

@@ -25,6 +25,15 @@ pub spec fn Booking.starts_in_time(self, now: Moment) -> Bool {
   now.micros() - @window.start.micros() <= 5 * 60_000_000
 }
 
+// The clock is rounded down, so any time in the millisecond that `now` begins counts as now.
+pub spec fn Booking.has_begun(self, now: Moment) -> Bool {
+  @window.start.micros() - now.micros() < 1_000
+}
+
+pub spec fn Booking.has_ended(self, now: Moment) -> Bool {
+  @window.end.micros() - now.micros() < 1_000
+}
+
 pub spec fn Plan.is_in_order(self) -> Bool { not (@deck.window.start < @rack.window.end) }
 
 pub spec fn Plan.suits(self, recipe: Recipe) -> Bool {

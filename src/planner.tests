@@ -91,6 +91,8 @@ fn Model.move(edit self, index: Int, slots: [Slot]) -> Bool {
     before = was.slots[stage]
     if not was.needs_plan and slot == before { continue }
     if not was.needs_plan and not was.holds(stage) { return false }
+    is_under_way = was.times.size == 2 * stage + 1
+    if is_under_way and (slot.end <= @now or slot.start > max(@now, before.start)) { return false }
     keeps_start = was.holds(stage) and slot.station == before.station and slot.start == before.start
     if (slot.start < @now and not keeps_start) or @overfills(unmoved, slot) { return false }
   }
@@ -282,7 +284,7 @@ test "the planner allows and refuses just what the model does" {
   expect seen.keys().sorted().join(" ")
     == "already_approved already_booked baked deck_full in_the_future in_the_past "
       + "moved_past_excess not_held out_of_order overproofed proof_too_short rack_full too_early "
-      + "too_late would_overproof wrong_step"
+      + "too_late under_way would_overproof wrong_step"
 }
 
 // A baker's clock may give microseconds, but the store rounds `tx.now` down to the millisecond.

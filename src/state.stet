@@ -163,6 +163,20 @@ pub State is saved_state.Stored {
     kept_in_order = tx.keeps_rule("a step is recorded in its turn, once it's taken", in_order)
     proved require kept_in_order
 
+    room_stays = batches.all_changes(before.batches, (_, was, saved) => {
+      saved is some(row)
+        and changes.keeps_its_room(was, row, :rack, tx.now)
+        and changes.keeps_its_room(was, row, :deck, tx.now)
+    })
+
+    kept_room_stays = tx.keeps_rule("a stage that's under way keeps its room", room_stays)
+    proved require kept_room_stays
+
+    // This is the harm that the rule above has to prevent, whichever change might do it.
+    if not tx.skips_proof {
+      proved require after.frees_no_room_in_use(before, tx.now)
+    }
+
     as_decided = batches.all_changes(before.batches, (_, was, saved) => {
       saved is some(row) and changes.follows_verdict(was, row, tx.now)
     })

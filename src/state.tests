@@ -385,3 +385,31 @@ test "a step isn't dated before the last one, or before the rework that it follo
   expect broken_by("ann", reworked, batch.forged(reworked, rising.progress, reworked.decision))
     == rule
 }
+
+test "a stage that's under way isn't put off or given a booking that's over, but others may be" {
+  rule = "a stage that's under way keeps its room"
+  kind = each(Kind.all)
+  done = each(0..4)
+  was = with_steps([-60, -30, -20][..done])
+  is_under_way = done == if kind is :rack { 1 } else { 3 }
+  held = was.plan.booking(kind)
+  (start, end) = (held.window.start, held.window.end)
+  for (from, until, keeps_room) in [
+    (start, end + 1m, true),
+    (start + 1m, end, false),
+    (minute(-1), minute(0) + 1ms, true),
+    (minute(-1), minute(0) + 999us, false),
+    (minute(0) + 999us, end, true),
+    (max(start + 1us, minute(0) + 1ms), end, false),
+  ] {
+    wanted = Booking { ..held, window: Window { start: from, end: until } }
+    plan = if kind is :rack {
+      Plan { ..was.plan, rack: wanted }
+    } else {
+      Plan { ..was.plan, deck: wanted }
+    }
+
+    expect broken_by_line(was, batch.with_plan(was, plan), :rescheduled(plan))
+      == if is_under_way and not keeps_room { some(rule) } else { none }
+  }
+}
