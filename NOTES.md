@@ -10,9 +10,6 @@
 - **May a stage really run outside its booking?** We say yes. A booking is a plan and a record is a
   fact, so an early start or an overrun is recorded as it happened, and doesn't move the booking.
   Capacity limits what's booked.
-- **May a booking be moved while its dough is on the rack or in the oven?** We say yes, even to another
-  day, and others can then book the room that the dough is really using. The alternative is that a stage
-  that's under way can only be rebooked to a time that includes now.
 - **May a baker cancel dough that a lead sent to be reworked?** We say yes, and the decision stays on
   record. The alternative is that only a lead may, until it has begun to rise again.
 - **Should a hold outlast the machine's clock being set back?** We say no, since the clock may have been
@@ -32,6 +29,9 @@
 5. Nobody but me or a lead changes my batch.
 6. Whatever happened to a batch stays in its history, and what the service confirmed survives a crash.
 7. A time that was recorded is never rewritten, and dough never goes back from the oven.
+8. While my dough is on the rack or in the oven, no new plan puts that stage's booking off into the future,
+   or changes it to one that's already over. If the booking covered the present, it still does.
+9. My new plan is accepted if it has room and meets the rules below.
 
 ## Other rules
 - A booking includes its start and not its end, so one may start as another ends. Dough that has
@@ -46,6 +46,11 @@
 - The minimum only applies to plans. Dough that's really baked sooner isn't refused.
 - A booking is open until its stage is recorded as ended, or its batch is canceled, discarded or sent
   to be reworked. One whose time has passed stays on its station's list, but takes no room now.
+- A stage is under way once its start is recorded, and until its end is. That includes held or approved
+  dough that's still on its rack, but not dough that's waiting to be reworked.
+- A new plan that changes the booking of a stage that's under way gets 409 `under_way`, even from a lead,
+  if the new booking ends now or earlier, or starts later than both now and the old booking's start. A time
+  within the current millisecond counts as now. A plan that repeats the booking as it is never gets this.
 - Once a stage has ended, its booking can't change, so a new plan has to repeat it as it is.
 - Steps are recorded in order, once each, and can't be corrected. A step's time can't be in the future,
   before the step that it follows, or before a decision that it needed. The service's clock counts

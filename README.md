@@ -49,6 +49,8 @@ listens on `HOST` and `PORT` (127.0.0.1:8080), and keeps its data in the folder 
 
 A batch's `status` is `planned`, `proofing`, `proofed`, `held`, `baking`, `baked`, `reworking`,
 `discarded` or `canceled`. While it rises, `bake_by` says when it will overproof. Times are RFC 3339.
+Once a stage has started, its booking can be lengthened, shortened, brought forward or moved to another
+station, but a plan that puts it off or makes it end by now is refused as `under_way`.
 A list has `items` and `next`, which you pass as `?from=` for the next page, and takes a `limit` of up
 to 200. A refusal has an `error`, such as `deck_full`, and a `message`. To retry a write safely, send
 it with an `Idempotency-Key` header.
@@ -62,7 +64,9 @@ a held batch, or bring back a booking that had passed before its station's capac
   what's booked from then on.
 - A batch's rack booking is open until its proof ends, and its deck booking until its bake ends, unless
   it's canceled, discarded or sent to be reworked, which closes both. It never has a rack without a deck.
-  An open booking needn't cover the time when the dough is really there.
+- While a stage is under way, its booking is never put off into the future, or changed to one that's
+  over. If it covered the present, it still does after any change that leaves the stage under way.
+  After an early start or an overrun, though, dough can be on a station at a time that it hasn't booked.
 - A new rise takes the limit that the batch's recipe has then. A batch keeps its recipe and its trays.
 - A batch that went into the oven was within its limit by its recorded times, or a lead had already
   decided to bake it. A held batch stays held until a lead decides, and nothing else restarts a rise.

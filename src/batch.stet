@@ -265,6 +265,7 @@ pub fn Batch.reschedule(edit self, take plan: Plan, now: Moment, recipe: Recipe)
 
     // Rising dough may be given a deck after its limit, since there may be none sooner.
     :proofing(_) => {
+      plan.rack.check_under_way(@plan.rack, :rack, now)
       plan.rack.check_start(@booking(:rack), now)
       plan.check_order()
     }
@@ -277,6 +278,7 @@ pub fn Batch.reschedule(edit self, take plan: Plan, now: Moment, recipe: Recipe)
       fail error.conflict("this batch is over", code: "too_late")
   }
 
+  if @progress is :baking(_, _, _) { plan.deck.check_under_way(@plan.deck, :deck, now) }
   plan.deck.check_start(@booking(:deck), now)
   @plan = plan
   if @progress is :reworking { @progress = :planned }

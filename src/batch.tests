@@ -22,6 +22,29 @@ test "dough may go in exactly at its limit, and not a microsecond later" {
   expect not dough.is_overproofed(minute(1000))
 }
 
+// A baker's clock may give microseconds, but the store rounds `now` down to the millisecond.
+test "a bake can move from now but can't end now, whichever microsecond the baker calls now" {
+  var dough = proofed_rye()
+  dough.record(:start_bake, minute(60), minute(60), rye)
+  now = minute(70)
+  for (start, end, is_accepted) in [
+    (now + 1ms, minute(90), false),
+    (now + 999us, minute(90), true),
+    (now - 1m, now, false),
+    (now - 1m, now + 999us, false),
+    (now - 1m, now + 1ms, true),
+  ] {
+    var moved = copy dough
+    plan = Plan { ..dough.plan, deck: Booking { station: "other", window: Window { start, end } } }
+    if is_accepted {
+      moved.reschedule(plan, now, rye)
+      expect moved.plan == plan
+    } else {
+      expect moved.reschedule(plan, now, rye) fails e and e.code == "under_way"
+    }
+  }
+}
+
 // A batch that its own methods wouldn't make, for the tests that break a rule on purpose.
 pub fn forged(dough: Batch, progress: Progress, decision: Decision?) -> Batch {
   // It still has to meet the claims on Batch.

@@ -492,6 +492,26 @@ test "nobody can put off a bake that's under way, so its deck stays taken" {
   })
 }
 
+test "when a bake is put off just as it goes in and another baker wants its deck, one order wins" {
+  in_kitchen(() => {
+    id = begun_batch(plan((-4, -1), (-1, 39)), [-4, -1])
+    outcomes = simulate(only: [], () => tasks.map_index(3, i => match i {
+      0 => step(person("ann"), id, "start_bake").text_at("plan.bake.start")
+      1 => outcome(replan(person("lea"), id, plan((-4, -1), (1440, 1480))))
+      else => ask_for_her_deck()
+    }))
+
+    // If the bake went in with today's booking, it keeps that, and Bo is refused.
+    if outcomes[0] == at(-1) {
+      expect outcomes[1..] == ["409 under_way", "409 deck_full"]
+    } else {
+      expect outcomes[..2] == [at(1440), "200"]
+    }
+
+    expect person("ann").get("/batches/{id}").text_at("plan.bake.start") == outcomes[0]
+  })
+}
+
 test "a bake that's under way can be given any end that's still to come" {
   in_kitchen(() => {
     expect_outcomes(baking_batch(), [

@@ -55,6 +55,23 @@ pub fn Booking.check_start(self, held: Booking?, now: Moment) {
   )
 }
 
+// Fails if this would put off `held`, the booking of a stage that's under way, or replace it with
+// one that's over.
+pub fn Booking.check_under_way(self, held: Booking, kind: Kind, now: Moment) {
+  if self == held { return }
+  is_put_off = is_to_come(@window.start, now) and @window.start > held.window.start
+  if is_put_off or not is_to_come(@window.end, now) {
+    stage: Literal = if kind is :rack { "proof" } else { "bake" }
+    fail error.conflict(
+      "the {stage} is under way, so its booking can't be put off or end by now; instead, give it any end that's still to come, or move it to another {kind} from now",
+      code: "under_way",
+    )
+  }
+}
+
+// `now` is rounded down to the millisecond, and a baker's clock may not be.
+fn is_to_come(at: Moment, now: Moment) -> Bool { at - now >= 1ms }
+
 pub fn Plan.check_order(self) {
   error.check(
     @rack.window.end <= @deck.window.start,
