@@ -1,23 +1,7 @@
 # Notes
 
 ## Open questions
-- **Does dough stop rising when it leaves the rack?** We say no. Rising counts from the recorded
-  start of the proof until the dough goes into the oven, so dough that waits on the bench can
-  overproof too.
-- **Does a recipe's new limit apply to dough that's already rising?** We say no. A batch keeps the
-  limit that its recipe had when the start of its proof was recorded, so editing a recipe never
-  releases a held batch.
-- **May a stage really run outside its booking?** We say yes. A booking is a plan and a record is a
-  fact, so an early start or an overrun is recorded as it happened, and doesn't move the booking.
-  Capacity limits what's booked.
-- **May a baker cancel dough that a lead sent to be reworked?** We say yes, and the decision stays on
-  record. The alternative is that only a lead may, until it has begun to rise again.
-- **Should a hold outlast the machine's clock being set back?** We say no, since the clock may have been
-  fast. So dough that's within its limit by the new time is released. The alternative is a clock that
-  never goes back, but then one wrong date in the future would hold all dough and refuse new bookings.
-- **Does a baker need a quota?** We say no, and trust everyone who has a token. One baker can book a deck
-  for years, use up its 5,000 open bookings, or reschedule until the history, which is never deleted, fills
-  the server's memory. A lead can cancel their batches, but only one at a time.
+None.
 
 ## Rules that must always hold
 1. No rack or deck is ever booked for more trays than it holds, even when two of us claim it at once.
@@ -36,13 +20,19 @@
 ## Other rules
 - A booking includes its start and not its end, so one may start as another ends. Dough that has
   risen for exactly its limit hasn't overproofed.
+- Rising counts from the recorded start of the proof until the dough goes into the oven, so dough that
+  waits on the bench can overproof too.
+- A rise keeps the limit that its recipe had when its start was recorded, so editing a recipe never
+  releases a held batch.
+- An early start or an overrun is recorded as it happened, and doesn't move the booking. Capacity limits
+  what's booked.
 - A new booking may start at most five minutes ago. A new plan may keep an earlier start on the same
   rack or deck.
 - A new plan only needs room for the time that it adds on a rack or a deck, including any in the past.
   So a booking that only gets shorter is never refused for room, even after a capacity is lowered.
 - The bake can't be booked to start before the proof's booking ends, until the proof has really ended.
 - Until dough starts to rise, its plan has to give it the recipe's minimum on the rack, and reach the
-  oven within the maximum. After that it may be rebooked freely, and is held if it overproofs.
+  oven within the maximum. After that those limits don't apply to a new plan, and it's held if it overproofs.
 - The minimum only applies to plans. Dough that's really baked sooner isn't refused.
 - A booking is open until its stage is recorded as ended, or its batch is canceled, discarded or sent
   to be reworked. One whose time has passed stays on its station's list, but takes no room now.
@@ -57,18 +47,22 @@
   whole milliseconds, so a time within the current one is saved as now.
 - A hold goes by the clock, and not by the time that a baker gives. So a bake that began in time, but
   is only recorded after the limit, needs a lead's decision too.
+- That's the machine's clock, even when it's set back, so dough that's within its limit by the new time
+  is released.
 - A lead can only decide about overproofed dough that isn't in the oven yet, which may be their own.
   A decision to bake doesn't expire, but a lead may still replace it with rework or discard.
 - Reworked dough gives up both bookings and needs a new plan. Its rise starts again, and needs a new
   decision if it overproofs again.
 - A batch can be canceled until it's in the oven, but not while its dough is overproofed, unless a lead
-  has sent it to be reworked.
+  has sent it to be reworked. Then its baker may cancel it too, and the decision stays on record.
 - A batch's recipe and trays never change. To change them, cancel it and book another.
 - A reworked, discarded or canceled batch's recorded times are only shown in its history.
 - A capacity can't be lowered below what's booked from now on. Nothing is ever deleted, but a
   capacity of 0 takes a rack or a deck out of service.
 - A name is 1 to 64 of a-z, 0-9, - and _. A rack or a deck holds at most 100,000 trays and has at most
   5,000 open bookings, a proofing limit is at most a year, and a note is at most 2,000 bytes.
+- Bakers have no quota. One can book a deck for years, use up its open bookings, or grow the history,
+  which is kept in memory, without limit.
 - Adding or removing a person takes a restart. Whoever has a name has that name's batches, so don't
   give it to someone else. A name that's listed for both a baker and a lead is one person, whose role goes
   by the token that they send. The service won't start if a baker and a lead have the same token.
