@@ -16,6 +16,11 @@ None.
 8. While my dough is on the rack or in the oven, no new plan puts that stage's booking off into the future,
    or changes it to one that's already over. If the booking covered the present, it still does.
 9. My new plan is accepted if it has room and meets the rules below.
+10. A plan that's found is one that I could have sent by hand at that moment. It never has my dough going
+    into the oven past its limit, unless a lead has decided to bake it.
+11. I get `no_room` only when no plan fits, and otherwise the best one by the order in README.md. Bakers who
+    search at once are answered as if one after another, and never get `rack_full` or `deck_full`.
+12. A search never changes anyone else's batch, and a preview or a refusal changes nothing at all.
 
 ## Other rules
 - A booking includes its start and not its end, so one may start as another ends. Dough that has
@@ -41,6 +46,12 @@ None.
 - A new plan that changes the booking of a stage that's under way gets 409 `under_way`, even from a lead,
   if the new booking ends now or earlier, or starts later than both now and the old booking's start. A time
   within the current millisecond counts as now. A plan that repeats the booking as it is never gets this.
+- A search passes over a station that has all the open bookings it may have, unless one is this batch's.
+  So it gets `no_room`, and never `too_many_bookings`.
+- A search's `from` may be in the past, and its 14 days still count from then. A null in `find` gets 400.
+- A search for rising dough goes by the limit that its rise began with, but `proof_minutes` defaults to
+  the recipe's minimum as it is now.
+- A preview holds no room, and doesn't use up its `Idempotency-Key`.
 - Once a stage has ended, its booking can't change, so a new plan has to repeat it as it is.
 - Steps are recorded in order, once each, and can't be corrected. A step's time can't be in the future,
   before the step that it follows, or before a decision that it needed. The service's clock counts
