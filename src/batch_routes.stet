@@ -2,14 +2,16 @@
 import error
 import json { Json }
 import server/http { Created, Reply, Request, Response, SignedIn, Staff }
+import server/saved_state { Tx }
 import server/verbs { Verbs }
 import ./api { Listing, PageSize, Paging }
 import ./batch { Note, Step, Verdict }
 import ./kitchen { Name }
+import ./plan { Plan }
 import ./planner
 import ./schedule { Trays }
 import ./state { database, State }
-import ./views { BatchView, EntryView, PlanView }
+import ./views { BatchView, EntryView, Find, PlanView }
 
 pub fn add_routes(edit router: http.Router<Text>) {
   router.write("POST /batches", add)
@@ -27,12 +29,44 @@ fn view(state: State, id: Str, now: Moment) -> BatchView {
   views.show_batch(id, error.found(state.batches.get(id)), now)
 }
 
-data NewBatch is Json { recipe: Name, trays: Trays, plan: PlanView }
+// A plan is either sent by hand or searched for.
+type Asked = by_hand(Plan) | search(Find)
+
+fn read_asked(plan: PlanView?, find: Find?) -> Asked {
+  search = find else return :by_hand(views.read_plan(error.check_field("plan", plan, "is needed")))
+  error.check(plan is none, "send a plan or find, but not both")
+  :search(search)
+}
+
+fn no_room() -> error.Error {
+  error.conflict("no plan fits between from and until", code: "no_room")
+}
+
+data Preview is Json { plan: PlanView }
+
+// A preview edits nothing, and this keeps it from using up an idempotency key too.
+fn preview(edit tx: Tx, plan: Plan) -> Response {
+  tx.rollback()
+  http.json_of(200, Preview { plan: views.show_plan(plan) })
+}
+
+data NewBatch { recipe: Name, trays: Trays, plan: PlanView?, find: Find? }
+NewBatch is Json { null_is_none = false }
 
 fn add(caller: SignedIn<Text>, request: Request, new: NewBatch) -> Response {
-  plan = views.read_plan(new.plan)
+  asked = read_asked(new.plan, new.find)
   database.write(request, caller, (state, tx) => {
     id = tx.new_id()
+    plan = match asked {
+      :by_hand(sent) => sent
+      :search(find) => {
+        wish = views.read_wish(find, tx.now)
+        found =
+          planner.find_first_plan(state, tx, id, new.recipe, new.trays, wish) else fail no_room()
+        if find.preview { return preview(edit tx, found) }
+        found
+      }
+    }
 
     // allow(slow-guard): The guard is one lookup by key.
     planner.add_batch(edit state, tx, id, new.recipe, new.trays, plan)

@@ -177,6 +177,10 @@ pub fn State.peak(self, kind: Kind, name: Str, from: Moment, until: Moment?) -> 
   schedule.peak(@holds(kind, name), from, until)
 }
 
+pub fn State.crowding(self, kind: Kind, name: Str, limit: Int) -> Crowding {
+  Crowding(@holds(kind, name), limit)
+}
+
 // A moment of a booking when its station has more than `capacity` trays. The time that was already
 // `held` is left out, since a capacity may have been lowered below what was booked in the past.
 pub fn State.find_excess(

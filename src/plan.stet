@@ -83,14 +83,18 @@ pub fn Plan.check_order(self) {
 // Fails unless dough that follows this plan would stay within its recipe's limits.
 pub fn Plan.check_limits(self, recipe: Recipe) {
   (rack, deck) = (@rack.window, @deck.window)
-  if rack.end - rack.start < 1m * recipe.min_proof {
+  check_proof_times(recipe, on_rack: rack.end - rack.start, until_oven: deck.start - rack.start)
+}
+
+pub fn check_proof_times(recipe: Recipe, on_rack: Duration, until_oven: Duration) {
+  if on_rack < 1m * recipe.min_proof {
     fail error.conflict(
       "this recipe proofs for at least {recipe.min_proof} minutes",
       code: "proof_too_short",
     )
   }
 
-  if deck.start - rack.start > 1m * recipe.max_proof {
+  if until_oven > 1m * recipe.max_proof {
     fail error.conflict(
       "this recipe has to be in the oven within {recipe.max_proof} minutes of starting to proof",
       code: "would_overproof",

@@ -1,13 +1,16 @@
 // The changes that people make to the State. Each is made inside one of the store's changes, which
 // run one at a time, and which save nothing if they fail.
+part finder
+
 import error
 import server/saved_state { Tx }
 import ./access
 import ./batch { Batch, Decision, Entry, Event, Note, Step, Verdict }
 import ./changes
 import ./kitchen { Capacity, Kind, Name, Recipe, station_key }
-import ./plan { Booking, Plan }
+import ./plan { Booking, Plan, check_proof_times }
 import ./schedule { Trays, Window }
+import ./search { Vacancy, Wish }
 import ./state { State }
 
 // This keeps the search for a station's fullest moment quick.

@@ -6,6 +6,7 @@ import server/store
 import ./access
 import ./batch { Batch, Entry }
 import ./changes
+import ./crowding { Crowding }
 import ./kitchen { Capacity, Kind, Recipe, station_key }
 import ./plan { Booking }
 import ./schedule { Hold, Peak, Window }

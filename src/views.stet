@@ -6,6 +6,7 @@ import ./batch { Batch, Entry, Progress, Verdict }
 import ./kitchen { Name }
 import ./plan { Booking, Plan }
 import ./schedule { Window }
+import ./search { BakeMinutes, Preference, ProofMinutes, Wish }
 
 pub data RackTime is Json { rack: Name, start: Moment, end: Moment }
 pub data DeckTime is Json { deck: Name, start: Moment, end: Moment }
@@ -23,12 +24,36 @@ fn read_booking(station: Name, start: Moment, end: Moment) -> Booking {
   Booking { station, window: Window { start: api.valid_time(start), end: api.valid_time(end) } }
 }
 
-fn show_plan(plan: Plan) -> PlanView {
+pub fn show_plan(plan: Plan) -> PlanView {
   Plan { rack, deck } = plan
   PlanView {
     proof: RackTime { rack: rack.station, start: rack.window.start, end: rack.window.end },
     bake: DeckTime { deck: deck.station, start: deck.window.start, end: deck.window.end },
   }
+}
+
+pub data Find {
+  bake_minutes: BakeMinutes,
+  proof_minutes: ProofMinutes?,
+  from: Moment?,
+  until: Moment,
+  prefer: Preference = :earliest,
+  preview: Bool = false,
+}
+
+pub Find is Json { null_is_none = false }
+
+const longest_search = 24h * 14
+
+pub fn read_wish(sent: Find, now: Moment) -> Wish {
+  (from, until) = (api.valid_time(sent.from else now), api.valid_time(sent.until))
+  error.check(
+    from < until and until - from <= longest_search,
+    "until has to be after from, by at most 14 days",
+  )
+
+  Find { bake_minutes, proof_minutes, prefer, .. } = sent
+  Wish { bake_minutes, proof_minutes, from, until, prefer }
 }
 
 // When each step was really taken. Those that haven't been are left out.

@@ -1,0 +1,204 @@
+// Scenes in which bakers ask the server to find a plan.
+import json
+import tasks
+import server/scenarios { Reply, TestClient }
+import ./main
+import ./scene { at, book, capacity, limits, outcome, person, plan, replan }
+
+with scenarios
+
+fn in_kitchen(scenario: fn()) {
+  scenarios.run(main.main, settings: scene.tokens, () => {
+    lea = person("lea")
+    expect lea.put("/recipes/rye", limits(30, 90)).status() == 200
+    for (path, trays) in stations { expect lea.put(path, capacity(trays)).status() == 200 }
+    scenario()
+  })
+}
+
+const stations: List<(Text, Int)> = [
+  ("/racks/left", 10),
+  ("/racks/right", 20),
+  ("/decks/top", 6),
+  ("/decks/low", 6),
+  ("/decks/wide", 12),
+]
+
+// A time of tomorrow, in the minutes that `at` and `plan` take.
+fn clock(hour: Int, minute: Int = 0) -> Int { (24 + hour - 9) * 60 + minute }
+
+// A request's `find`. A field that's none is left out.
+data Ask {
+  bake_minutes: Int? = 40,
+  proof_minutes: Int? = 60,
+  from: Text? = at(clock(4)),
+  until: Text? = at(clock(8)),
+  prefer: Text? = none,
+  preview: Bool? = none,
+}
+
+fn Ask.json(self) -> Text {
+  var body = json.object()
+  if @bake_minutes is some(minutes) { body = body.put("bake_minutes", minutes) }
+  if @proof_minutes is some(minutes) { body = body.put("proof_minutes", minutes) }
+  if @from is some(time) { body = body.put("from", time) }
+  if @until is some(time) { body = body.put("until", time) }
+  if @prefer is some(word) { body = body.put("prefer", word) }
+  if @preview is some(is_preview) { body = body.put("preview", is_preview) }
+  body.finish()
+}
+
+fn find_new(baker: TestClient, trays: Int, ask: Ask, recipe: Str = "rye") -> Reply {
+  baker.post("/batches", "\{\"recipe\":\"{recipe}\",\"trays\":{trays},\"find\":{ask.json()}}")
+}
+
+// A plan of 60 minutes on a rack and 40 on a deck, which start at these times.
+fn hour_plan(rack: Str, proof_start: Int, deck: Str, bake_start: Int) -> Text {
+  plan((proof_start, proof_start + 60), (bake_start, bake_start + 40), rack, deck)
+}
+
+fn expect_preview(reply: Reply, expected: Str) {
+  expect reply.status() == 200 and reply.body == "\{\"plan\":{expected}}"
+}
+
+fn count_batches() -> Int { person("bo").get("/batches").int_at("items.size") }
+
+test "each search takes the earliest bake, on the smallest stations that have room" {
+  in_kitchen(() => {
+    for expected in [
+      hour_plan("left", clock(4), "low", clock(5)),
+      hour_plan("right", clock(4), "top", clock(5)),
+      hour_plan("right", clock(4), "wide", clock(5)),
+      hour_plan("right", clock(4), "wide", clock(5)),
+      hour_plan("left", clock(5), "low", clock(6)),
+    ] {
+      booked = find_new(person("ann"), 6, Ask {})
+      expect booked.status() == 201 and booked.json_at("plan") == expected
+      expect booked.body == person("bo").get("/batches/{booked.text_at("id")}").body
+      history = person("bo").get("/batches/{booked.text_at("id")}/history")
+      expect history.int_at("items.size") == 1 and history.text_at("items.0.event") == "booked"
+      expect history.json_at("items.0.plan") == expected and history.text_at("items.0.by") == "ann"
+    }
+  })
+}
+
+test "a preview shows the latest or the earliest plan, and books nothing" {
+  in_kitchen(() => {
+    (ann, ask) = (person("ann"), Ask { proof_minutes: none, preview: true })
+    expect_preview(
+      find_new(ann, 8, Ask { ..ask, prefer: "latest" }),
+      plan((clock(6, 50), clock(7, 20)), (clock(7, 20), clock(8)), "left", "wide"),
+    )
+
+    expect_preview(
+      find_new(ann, 8, Ask { ..ask, prefer: "earliest", from: "2027-03-02T04:00:30Z" }),
+      plan((clock(4, 1), clock(4, 31)), (clock(4, 31), clock(5, 11)), "left", "wide"),
+    )
+
+    expect outcome(find_new(ann, 13, ask)) == "409 no_room"
+    expect count_batches() == 0
+  })
+}
+
+test "dough may wait on the bench for a deck, but not past its limit" {
+  in_kitchen(() => {
+    (ann, bo, ask) = (person("ann"), person("bo"), Ask { preview: true })
+    first = book(bo, 12, plan((clock(3), clock(4)), (clock(4), clock(5, 30)), "right", "wide"))
+    second = plan((clock(5), clock(6, 30)), (clock(6, 30), clock(7)), "right", "wide")
+    expect outcome(book(bo, 9, second)) == "201"
+    expect_preview(find_new(ann, 12, ask), hour_plan("right", clock(4), "wide", clock(5, 30)))
+
+    longer = plan((clock(3), clock(4)), (clock(4), clock(5, 31)), "right", "wide")
+    expect outcome(replan(bo, first.text_at("id"), longer)) == "200"
+    expect outcome(find_new(ann, 12, ask)) == "409 no_room"
+    expect_preview(
+      find_new(ann, 12, Ask { ..ask, until: at(clock(8, 10)) }),
+      hour_plan("right", clock(6, 30), "wide", clock(7, 30)),
+    )
+  })
+}
+
+test "twenty searches at once are answered as if one after another" {
+  set_time_limit(5m)
+  in_kitchen(() => {
+    replies =
+      simulate(only: [], () => tasks.map_index(20, _ => find_new(person("ann"), 12, Ask {})))
+    expect replies.count(reply => outcome(reply) == "409 no_room") == 17
+    plans = replies.filter(reply => reply.status() == 201).map(reply => reply.json_at("plan"))
+    expect plans.sorted()
+      == [4, 5, 6].map(hour => { hour_plan("right", clock(hour), "wide", clock(hour + 1)) })
+  })
+}
+
+test "a search starts after now, and proofs for a minute if the recipe has no minimum" {
+  in_kitchen(() => {
+    expect outcome(person("lea").put("/recipes/rye", limits(0, 90))) == "200"
+    for from in [none, some(at(-600)), some(at(0))] {
+      ask = Ask { proof_minutes: none, from, preview: true }
+      expect_preview(find_new(person("ann"), 6, ask), plan((1, 2), (2, 42), "left", "low"))
+    }
+  })
+}
+
+test "a search has to make sense, and any other refusal comes before no_room" {
+  in_kitchen(() => {
+    (ann, fortnight) = (person("ann"), 14 * 24 * 60)
+    for (ask, expected) in [
+      (Ask { until: none }, "400 bad_request"),
+      (Ask { until: at(clock(4)) }, "400 bad_request"),
+      (Ask { until: at(clock(4) + 15 * 24 * 60) }, "400 bad_request"),
+      (Ask { until: "2027-03-16T04:00:00.000001Z" }, "400 bad_request"),
+      (Ask { until: at(clock(4) + fortnight) }, "409 no_room"),
+      (Ask { from: none, until: at(0) }, "400 bad_request"),
+      (Ask { from: none, until: at(fortnight + 1) }, "400 bad_request"),
+      (Ask { from: "9999-12-31T00:00:00Z", until: "9999-12-31T23:00:00-05:00" }, "400 bad_request"),
+      (Ask { bake_minutes: none }, "400 bad_request"),
+      (Ask { bake_minutes: 0 }, "400 bad_request"),
+      (Ask { bake_minutes: 1_440 }, "409 no_room"),
+      (Ask { bake_minutes: 1_441 }, "400 bad_request"),
+      (Ask { prefer: "soon" }, "400 bad_request"),
+      (Ask { proof_minutes: 0 }, "400 bad_request"),
+      (Ask { proof_minutes: 29 }, "409 proof_too_short"),
+      (Ask { proof_minutes: 90 }, "409 no_room"),
+      (Ask { proof_minutes: 91 }, "409 would_overproof"),
+      (Ask { proof_minutes: 525_600 }, "409 would_overproof"),
+      (Ask { proof_minutes: 525_601 }, "400 bad_request"),
+    ] {
+      for preview in [false, true] {
+        expect outcome(find_new(ann, 13, Ask { ..ask, preview })) == expected
+      }
+    }
+
+    expect outcome(find_new(ann, 13, Ask {}, "spelt")) == "400 no_recipe"
+  })
+}
+
+test "a new batch takes a plan or a search, and nothing else" {
+  in_kitchen(() => {
+    (find, by_hand) = (Ask { from: none }.json(), hour_plan("left", clock(4), "low", clock(5)))
+    for rest in [
+      "",
+      ",\"find\":{find},\"plan\":{by_hand}",
+      ",\"find\":{find},\"plan\":null",
+      ",\"find\":null,\"plan\":{by_hand}",
+      ",\"find\":{find.replace("}", `,"rack":"left"}`)}",
+      ",\"find\":{find.replace("}", `,"from":null}`)}",
+      ",\"find\":{find.replace("}", `,"preview":"true"}`)}",
+    ] {
+      expect person("ann").post("/batches", "\{\"recipe\":\"rye\",\"trays\":6{rest}}").status()
+        == 400
+    }
+
+    expect count_batches() == 0
+  })
+}
+
+test "a preview leaves its idempotency key unused, and a repeated search books once" {
+  in_kitchen(() => {
+    ann = person("ann").with_header("idempotency-key", "one")
+    expect outcome(find_new(ann, 6, Ask { preview: true })) == "200"
+    booked = find_new(ann, 6, Ask {})
+    expect booked.status() == 201 and find_new(ann, 6, Ask {}).body == booked.body
+    expect count_batches() == 1
+  })
+}
