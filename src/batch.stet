@@ -288,8 +288,7 @@ pub fn Batch.cancel(edit self, now: Moment) {
   match @progress {
     :planned | :reworking => {}
     :proofing(rise) | :proofed(rise, _) => if rise.is_over(now) { fail needs_decision() }
-    :baking(_, _, _) | :baked(_, _, _, _) | :discarded | :canceled =>
-      fail error.conflict("this batch is in the oven, or is over", code: "too_late")
+    :baking(_, _, _) | :baked(_, _, _, _) | :discarded | :canceled => fail in_oven_or_over()
   }
 
   @progress = :canceled
@@ -312,7 +311,11 @@ pub fn Batch.decide(edit self, take decision: Decision) {
   @decision = decision
 }
 
-fn needs_decision() -> error.Error {
+pub fn in_oven_or_over() -> error.Error {
+  error.conflict("this batch is in the oven, or is over", code: "too_late")
+}
+
+pub fn needs_decision() -> error.Error {
   error.conflict("this dough has overproofed, so a lead has to decide", code: "overproofed")
 }
 

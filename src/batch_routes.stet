@@ -11,7 +11,7 @@ import ./plan { Plan }
 import ./planner
 import ./schedule { Trays }
 import ./state { database, State }
-import ./views { BatchView, EntryView, Find, PlanView }
+import ./views { BatchView, DeckTime, EntryView, Find, PlanView, RackTime }
 
 pub fn add_routes(edit router: http.Router<Text>) {
   router.write("POST /batches", add)
@@ -127,9 +127,30 @@ fn record(caller: SignedIn<Text>, request: Request, id: Str, new: NewStep) -> Re
   })
 }
 
-fn reschedule(caller: SignedIn<Text>, request: Request, id: Str, sent: PlanView) -> Response {
-  plan = views.read_plan(sent)
+data NewPlan { proof: RackTime?, bake: DeckTime?, find: Find? }
+NewPlan is Json { null_is_none = false }
+
+fn NewPlan.by_hand(self) -> PlanView? {
+  if @find is not none and @proof is none and @bake is none { return none }
+  PlanView {
+    proof: error.check_field("proof", @proof, "is needed"),
+    bake: error.check_field("bake", @bake, "is needed"),
+  }
+}
+
+fn reschedule(caller: SignedIn<Text>, request: Request, id: Str, new: NewPlan) -> Response {
+  asked = read_asked(new.by_hand(), new.find)
   database.write(request, caller, (state, tx) => {
+    plan = match asked {
+      :by_hand(sent) => sent
+      :search(find) => {
+        wish = views.read_wish(find, tx.now)
+        found = planner.find_new_plan(state, tx, id, wish) else fail no_room()
+        if find.preview { return preview(edit tx, found) }
+        found
+      }
+    }
+
     planner.reschedule(edit state, tx, id, plan)
     http.json_of(200, view(state, id, tx.now))
   })

@@ -14,6 +14,37 @@ pub fn find_first_plan(
   find_both(state, tx.now, id, find_recipe(state, recipe), trays, wish)
 }
 
+// The best new plan for the batch `id`, or none if no plan fits.
+pub fn find_new_plan(state: State, tx: Tx, id: Str, wish: Wish) -> Plan? {
+  dough = batch_to_change(state, tx, id)
+  (recipe, rack) = (recipe_of(state, dough), dough.plan.rack)
+  if dough.is_held(tx.now) { fail needs_decision() }
+  match dough.progress {
+    :planned | :reworking => find_both(state, tx.now, id, recipe, dough.trays, wish)
+    :proofing(rise) => {
+      // The rack's booking is cut to end by the bake, which has to leave some of it.
+      ready = max(rise.started + 1m * wish.minutes_on_rack(recipe), rack.window.start + 1us)
+      deck = try find_bake(state, tx.now, id, dough, ready, wish)
+      window = Window { start: rack.window.start, end: min(rack.window.end, deck.window.start) }
+      Plan { rack: Booking { ..rack, window }, deck }
+    }
+
+    :proofed(_, _) => Plan { rack, deck: try find_bake(state, tx.now, id, dough, tx.now, wish) }
+    :baking(_, _, _) | :baked(_, _, _, _) | :discarded | :canceled => fail in_oven_or_over()
+  }
+}
+
+fn find_bake(
+  state: State,
+  now: Moment,
+  id: Str,
+  dough: Batch,
+  ready: Moment,
+  wish: Wish,
+) -> Booking? {
+  wish.find_bake(now, ready, dough.held_after(), vacancies(state, id, dough.trays, :deck))
+}
+
 fn find_both(
   state: State,
   now: Moment,

@@ -5,7 +5,9 @@ part finder
 import error
 import server/saved_state { Tx }
 import ./access
-import ./batch { Batch, Decision, Entry, Event, Note, Step, Verdict }
+import ./batch {
+  Batch, Decision, Entry, Event, Note, Step, Verdict, in_oven_or_over, needs_decision,
+}
 import ./changes
 import ./kitchen { Capacity, Kind, Name, Recipe, station_key }
 import ./plan { Booking, Plan, check_proof_times }

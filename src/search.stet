@@ -91,3 +91,24 @@ pub fn Wish.find_both(
     deck: smallest_with_room(decks, window_at(bake_start, @bake_minutes)),
   }
 }
+
+// The best bake that starts no sooner than `ready`, and no later than `deadline` if there is one.
+pub fn Wish.find_bake(
+  self,
+  now: Moment,
+  ready: Moment,
+  deadline: Moment?,
+  decks: [Vacancy],
+) -> Booking? {
+  first = max(@first_start(now), first_minute_from(ready))
+  last = min(@last_bake_start(), minute_of(deadline else @until))
+  var best: Int? = none
+  for bake in first..last + 1 {
+    if any_has_room(decks, window_at(bake, @bake_minutes)) {
+      best = bake
+      if @prefer is :earliest { break }
+    }
+  }
+
+  smallest_with_room(decks, window_at(try best, @bake_minutes))
+}

@@ -1,9 +1,9 @@
 // Scenes in which bakers ask the server to find a plan.
 import json
 import tasks
-import server/scenarios { Reply, TestClient }
+import server/scenarios { Reply, TestClient, move_clock }
 import ./main
-import ./scene { at, book, capacity, limits, outcome, person, plan, replan }
+import ./scene { at, book, capacity, limits, outcome, person, plan, replan, rule_on, step }
 
 with scenarios
 
@@ -200,5 +200,175 @@ test "a preview leaves its idempotency key unused, and a repeated search books o
     booked = find_new(ann, 6, Ask {})
     expect booked.status() == 201 and find_new(ann, 6, Ask {}).body == booked.body
     expect count_batches() == 1
+  })
+}
+
+fn find_again(baker: TestClient, id: Str, ask: Ask) -> Reply {
+  replan(baker, id, "\{\"find\":{ask.json()}}")
+}
+
+fn batch_and_history(id: Str) -> List<Text> {
+  ["", "/history"].map(path => copy person("bo").get("/batches/{id}{path}").body)
+}
+
+test "a batch isn't in its own way, and keeps its plan unless a search books another" {
+  in_kitchen(() => {
+    (ann, bo) = (person("ann"), person("bo"))
+    id = book(ann, 12, hour_plan("right", clock(4, 30), "wide", clock(5, 30))).text_at("id")
+    before = batch_and_history(id)
+    for preview in [false, true] {
+      expect outcome(find_again(bo, id, Ask { preview })) == "403 not_yours"
+      expect find_again(ann, "nothing", Ask { preview }).status() == 404
+      for (ask, expected) in [
+        (Ask { until: at(clock(5, 39)), preview }, "409 no_room"),
+        (Ask { proof_minutes: 29, preview }, "409 proof_too_short"),
+        (Ask { proof_minutes: 91, preview }, "409 would_overproof"),
+      ] {
+        expect outcome(find_again(ann, id, ask)) == expected
+      }
+    }
+
+    expected = hour_plan("right", clock(4), "wide", clock(5))
+    expect_preview(find_again(person("lea"), id, Ask { preview: true }), expected)
+    expect batch_and_history(id) == before
+
+    moved = find_again(ann, id, Ask { until: at(clock(5, 40)) })
+    expect moved.status() == 200 and moved.json_at("plan") == expected
+    history = ann.get("/batches/{id}/history")
+    expect history.int_at("items.size") == 2 and history.text_at("items.1.event") == "rescheduled"
+    expect history.json_at("items.1.plan") == expected
+  })
+}
+
+test "a batch is moved by a whole plan or a search, and nothing else" {
+  in_kitchen(() => {
+    by_hand = hour_plan("left", clock(4), "low", clock(5))
+    booked = book(person("ann"), 6, by_hand)
+    find = "\"find\":{Ask {}.json()}"
+    on_rack = "\"proof\":{booked.json_at("plan.proof")}"
+    on_deck = "\"bake\":{booked.json_at("plan.bake")}"
+    for fields in [
+      "",
+      on_rack,
+      on_deck,
+      "{find},{on_rack}",
+      "{find},{on_deck}",
+      "{find},{on_rack},{on_deck}",
+      "{find},\"bake\":null",
+    ] {
+      expect replan(person("ann"), booked.text_at("id"), "\{{fields}}").status() == 400
+    }
+  })
+}
+
+// Ann books 6 trays on `left` from 09:00 and `top` from 10:00, and records her first steps.
+fn begun_batch(minutes: [Int]) -> Text {
+  id = book(person("ann"), 6, hour_plan("left", 0, "top", 60)).text_at("id")
+  for index, minute in minutes {
+    name = ["start_proof", "end_proof", "start_bake", "end_bake"][index]
+    expect outcome(step(person("ann"), id, name, minute)) == "200"
+  }
+
+  id
+}
+
+fn soon() -> Ask { Ask { from: at(5), until: at(240) } }
+
+test "rising dough gets a bake within its limit, and its rack is cut to end there" {
+  in_kitchen(() => {
+    (ann, id) = (person("ann"), begun_batch([-50]))
+    latest = Ask { ..soon(), prefer: "latest", preview: true }
+    expect_preview(find_again(ann, id, latest), plan((0, 40), (40, 80), "left", "low"))
+    expect outcome(find_again(ann, id, Ask { ..latest, from: at(41) })) == "409 no_room"
+    moved = find_again(ann, id, Ask { ..soon(), prefer: "earliest" })
+    expect moved.json_at("plan") == plan((0, 10), (10, 50), "left", "low")
+
+    // Its limit is the one that it began with, and a booking that ends in time isn't lengthened.
+    expect outcome(person("lea").put("/recipes/rye", limits(70, 600))) == "200"
+    expect_preview(find_again(ann, id, latest), plan((0, 10), (40, 80), "left", "low"))
+  })
+}
+
+test "held dough needs a lead before a search, and reworked dough gets both stages" {
+  in_kitchen(() => {
+    (ann, lea, id) = (person("ann"), person("lea"), begun_batch([-100]))
+    expect outcome(find_again(ann, id, soon())) == "409 overproofed"
+    expect outcome(rule_on(lea, id, "bake")) == "200"
+    ask = Ask { ..soon(), preview: true }
+    expect_preview(find_again(ann, id, ask), plan((0, 5), (5, 45), "left", "low"))
+    expect outcome(rule_on(lea, id, "rework")) == "200"
+    moved = find_again(ann, id, soon())
+    expect moved.json_at("plan") == hour_plan("left", 5, "low", 65)
+    expect moved.text_at("status") == "planned"
+  })
+}
+
+test "proofed dough keeps its rack's booking, and once it's in the oven it's too late" {
+  in_kitchen(() => {
+    (ann, id) = (person("ann"), begun_batch([-50, 0]))
+    expected = plan((0, 60), (5, 45), "left", "low")
+    unused = Ask { ..soon(), proof_minutes: 525_600, preview: true }
+    expect_preview(find_again(ann, id, unused), expected)
+    expect find_again(ann, id, soon()).json_at("plan") == expected
+    for name in ["start_bake", "end_bake"] {
+      expect outcome(step(ann, id, name)) == "200"
+      expect outcome(find_again(ann, id, soon())) == "409 too_late"
+    }
+  })
+}
+
+test "it's too late to search for a batch that was canceled or discarded" {
+  in_kitchen(() => {
+    canceled = begun_batch([])
+    expect outcome(scene.call_off(person("ann"), canceled)) == "200"
+    discarded = begun_batch([-100])
+    expect outcome(rule_on(person("lea"), discarded, "discard")) == "200"
+    for id in [canceled, discarded] {
+      expect outcome(find_again(person("ann"), id, soon())) == "409 too_late"
+    }
+  })
+}
+
+test "dough that began to rise early isn't baked before its rack's booking starts" {
+  in_kitchen(() => {
+    ann = person("ann")
+    id = book(ann, 6, hour_plan("left", 30, "top", 90)).text_at("id")
+    expect outcome(step(ann, id, "start_proof", -10)) == "200"
+    moved = find_again(ann, id, Ask { ..soon(), proof_minutes: 1 })
+    expect moved.json_at("plan") == plan((30, 31), (31, 71), "left", "low")
+  })
+}
+
+test "a batch keeps room that it holds, even where a clock that's set back has overbooked it" {
+  in_kitchen(() => {
+    (ann, id) = (person("ann"), begun_batch([-20, 0]))
+    move_clock(2h)
+    for deck in ["top", "low", "wide"] {
+      expect outcome(person("lea").put("/decks/{deck}", capacity(0))) == "200"
+    }
+
+    move_clock(-2h)
+    expect find_again(ann, id, soon()).json_at("plan") == hour_plan("left", 0, "top", 60)
+  })
+}
+
+test "when two batches search for the one deck as a third is booked by search, each gets a turn" {
+  in_kitchen(() => {
+    bakers = [person("ann"), person("bo")]
+    ids = [0, 1].map(i => {
+      book(bakers[i], 12, hour_plan("right", clock(9 + i), "wide", clock(10 + i))).text_at("id")
+    })
+
+    starts = simulate(only: [], () => tasks.map_index(3, i => {
+      reply = if i < 2 {
+        find_again(bakers[i], ids[i], Ask {})
+      } else {
+        find_new(bakers[0], 12, Ask {})
+      }
+
+      reply.text_at("plan.bake.start")
+    }))
+
+    expect starts.sorted() == [5, 6, 7].map(hour => at(clock(hour)))
   })
 }
