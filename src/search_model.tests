@@ -3,7 +3,7 @@
 import random
 import server/saved_state { Tx }
 import ./access
-import ./batch { Step, Verdict }
+import ./batch { Batch, Step, Verdict }
 import ./kitchen { Kind, Name, Recipe, station_key }
 import ./plan { Booking, Plan }
 import ./planner
@@ -200,4 +200,28 @@ test "a search finds the first plan in order that would be accepted by hand" {
     == "bench new:found new:no_room overproofed planned:found planned:no_room proof_too_short "
       + "proofed:found proofed:no_room proofing:found proofing:no_room reworking:found "
       + "reworking:no_room too_late would_overproof"
+}
+
+test "a station at its quota of open bookings is only found for a batch that has one of them" {
+  set_time_limit(5m)
+  var state = State {}
+  tx = saved_state.fake_tx("ann", Moment.epoch(), access.baker_role)
+  state.recipes.put("rye", Recipe { min_proof: 1, max_proof: 5 })
+  for kind in Kind.all { state.capacities.put(station_key(kind, "a0"), 10_000) }
+  wish = Wish {
+    bake_minutes: 1,
+    proof_minutes: 1,
+    from: tx.now,
+    until: tx.now + 1h,
+    prefer: :earliest,
+  }
+
+  new = Request { id: "new", trays: 1, wish }
+  :found(plan) = real_search(state, tx, new) else panic("an empty kitchen has room")
+  for number in 1..5_000 { state.batches.put("{number}", Batch("ann", "rye", 1, plan)) }
+  expect real_search(state, tx, new) == :found(plan)
+
+  send_by_hand(edit state, tx, new, plan)
+  expect real_search(state, tx, new) == :found(plan)
+  expect real_search(state, tx, Request { ..new, id: "one too many" }) == :refused("no_room")
 }

@@ -1,62 +1,19 @@
 // Runs the built server with real sockets and files: a race for one deck, a station with as many
-// open bookings as it may have, and a kill. It's given PROGRAM, PORT and URL, and an empty folder.
+// open bookings as it may have, and a kill.
 import exec
 import json
-import settings
 import tasks
 import web
+import ./built { book, check, send, start }
 
-const token = "a-token-for-this-script-only"
 const max_open_bookings = 5_000
-
-// Starts the server, and waits until it says that it's ready.
-fn start() -> exec.Child {
-  program = settings.program("PROGRAM") else panic("PROGRAM isn't set")
-  options = exec.Start {
-    output: :pipe,
-    settings: [exec.EnvVar { name: "LEAD_TOKENS", value: "lea:a-token-for-this-script-only" }],
-    overrides: exec.any_environment(),
-  }
-
-  :started(server) = exec.start(program, options) else panic("the server didn't start")
-  if Exec.stream(server, :output)?.next() is none { panic("the server didn't start") }
-  server
-}
-
-fn check(holds: Bool, what: Str) {
-  if not holds {
-    Log.line("expected that {what}")
-    panic("a check failed")
-  }
-}
-
-// Returns the status of the reply.
-fn send(api: web.Client, method: Str, path: Url, body: Str) -> Int {
-  sent = api.send(path, web.Request { method, body: :bytes("application/json", body) })
-  sent.status() else panic("the server didn't reply")
-}
-
-fn time_on(kind: Str, station: Str, from: Moment, minutes: Int) -> json.Writer {
-  json.object().put(kind, station).put("start", "{from}").put("end", "{from + 1m * minutes}")
-}
-
-// Books one tray for this many minutes on a rack, and then as many on the deck of the same name.
-fn book(api: web.Client, station: Str, from: Moment, minutes: Int) -> Int {
-  plan = json
-    .object()
-    .object("proof", time_on("rack", station, from, minutes))
-    .object("bake", time_on("deck", station, from + 1m * minutes, minutes))
-  body = json.object().put("recipe", "rye").put("trays", 1).object("plan", plan).finish()
-  send(api, "POST", "/batches", body)
-}
 
 fn count_bookings(api: web.Client, path: Url) -> Int {
   json.parse(api.get(path).body).at("bookings").items().count()
 }
 
 fn main() {
-  url = settings.url("URL") else panic("URL isn't set")
-  api = web.Client { site: web.site(url), auth: web.bearer_from_secret(token, url) }
+  api = built.client()
   var server = start()
   _ = send(api, "PUT", "/recipes/rye", `{"min_proof_minutes":0,"max_proof_minutes":525600}`)
   for station in ["small", "busy"] {
