@@ -5,9 +5,25 @@ import ./schedule { Hold, Window }
 // A moment when some trays arrive on a station, or leave it if `change` is negative.
 data Edge { at: Moment, change: Int }
 
+spec fn change_by(edge: Edge, at: Moment) -> Int {
+  if edge.at <= at { edge.change } else { 0 }
+}
+
+spec fn level(edges: [Edge], at: Moment) -> Int { edges.sum(edge => change_by(edge, at)) }
+
+spec fn are_in_order(edges: [Edge]) -> Bool {
+  every j in 0..edges.size, i in 0..j { edges[i].at <= edges[j].at }
+}
+
 fn edges_in_order(holds: [Hold]) -> List<Edge> {
+  claim are_in_order(result) and result.sum(edge => edge.change) == 0
+  claim every at: Moment { level(result, at) == schedule.total(holds, at) }
+
   var edges = List<Edge>()
-  for hold in holds {
+  for done, hold in holds {
+    invariant edges.sum(edge => edge.change) == 0
+    invariant every at: Moment { level(edges, at) == schedule.total(holds[..done], at) }
+
     edges.push(Edge { at: hold.window.start, change: hold.trays })
     edges.push(Edge { at: hold.window.end, change: -hold.trays })
   }
@@ -16,18 +32,60 @@ fn edges_in_order(holds: [Hold]) -> List<Edge> {
   edges
 }
 
+// Between two edges, a station has the trays that the earlier edges add up to.
+proof fn level_between(edges: [Edge], count: Int, at: Moment) {
+  require are_in_order(edges), 0 <= count <= edges.size
+  claim if (count == 0 or edges[count - 1].at <= at)
+      and (count == edges.size or at < edges[count].at) {
+    level(edges, at) == edges[..count].sum(edge => edge.change)
+  }
+}
+
+spec fn are_apart(stretches: [Window]) -> Bool {
+  every j in 0..stretches.size, i in 0..j { stretches[i].end <= stretches[j].start }
+}
+
+spec fn covers(stretches: [Window], at: Moment) -> Bool {
+  any stretch in stretches { stretch.start <= at < stretch.end }
+}
+
 // The times when a station has more than `limit` trays.
 pub type Crowding { limit: Int, stretches: List<Window> }
+  claim are_apart(@stretches)
+
+pub spec fn Crowding.is_over(self, at: Moment) -> Bool { @limit < 0 or covers(@stretches, at) }
 
 pub fn Crowding.new(holds: [Hold], limit: Int) -> Crowding {
+  claim every at: Moment { result.is_over(at) == (schedule.total(holds, at) > limit) }
+
   edges = edges_in_order(holds)
   var stretches = List<Window>(), trays = 0
   for index, edge in edges {
+    invariant trays == edges[..index].sum(each => each.change) and are_apart(stretches)
+    invariant every stretch in stretches { index > 0 and stretch.end <= edges[index - 1].at }
+    invariant every at: Moment {
+      if limit >= 0 and index > 0 and at < edges[index - 1].at {
+        covers(stretches, at) == (level(edges, at) > limit)
+      }
+    }
+
+    prove every at: Moment {
+      if (index == 0 or edges[index - 1].at <= at) and at < edge.at { level(edges, at) == trays }
+    } by {
+      level_between(edges, index, at)
+    }
+
     if index > 0 and trays > limit and edges[index - 1].at < edge.at {
       stretches.push(Window { start: edges[index - 1].at, end: edge.at })
     }
 
     trays += edge.change
+  }
+
+  prove every at: Moment {
+    if edges.is_empty() or edges[edges.size - 1].at <= at { level(edges, at) == 0 }
+  } by {
+    level_between(edges, edges.size, at)
   }
 
   Crowding { limit, stretches }
@@ -36,7 +94,13 @@ pub fn Crowding.new(holds: [Hold], limit: Int) -> Crowding {
 // Whether the station is within the limit at every moment that's at or after `from`, and before
 // `until`. Even an empty one is over a negative limit.
 pub fn Crowding.is_clear(self, from: Moment, until: Moment) -> Bool {
+  claim result == every at: Moment {
+    if from <= at < until { not @is_over(at) }
+  }
+
   if until <= from { return true }
   next = @stretches.partition_point(stretch => stretch.end <= from)
+  prove if @limit < 0 { @is_over(from) }
+  prove if next < @stretches.size { @is_over(max(from, @stretches[next].start)) }
   @limit >= 0 and (next == @stretches.size or until <= @stretches[next].start)
 }
