@@ -2,6 +2,46 @@
 // been sent by hand, in the same change.
 part of planner
 
+// The order of plans, in the words of README.md: whether `found` comes before `other`, or ties.
+spec fn is_no_worse(state: State, wish: Wish, found: Plan, other: Plan) -> Bool {
+  if found.deck.window.start != other.deck.window.start {
+    return wish.prefers(found.deck.window, other.deck.window)
+  }
+
+  if found.rack.window.end != other.rack.window.end {
+    return found.rack.window.end > other.rack.window.end
+  }
+
+  // The deck and the rack don't depend on each other, so one plan has the best of both.
+  is_no_larger(state, :deck, found.deck, other.deck)
+    and is_no_larger(state, :rack, found.rack, other.rack)
+}
+
+spec fn is_no_larger(state: State, kind: Kind, chosen: Booking, other: Booking) -> Bool {
+  (size, other_size) = (state.capacity(kind, chosen.station), state.capacity(kind, other.station))
+  size < other_size or (size == other_size and not (other.station < chosen.station))
+}
+
+// Whether a plan for a new batch is as wished, and would be accepted by hand.
+spec fn fits_new_batch(
+  state: State,
+  tx: Tx,
+  id: Str,
+  recipe: Name,
+  trays: Trays,
+  wish: Wish,
+  plan: Plan,
+) -> Bool {
+  state.recipes.row(recipe) is some(limits)
+    and wish.suits_proof(plan.rack.window, tx.now, limits)
+    and wish.suits_bake(plan.deck.window, tx.now)
+    and may_add(state, tx, id, recipe, trays, plan)
+}
+
+spec fn is_within_limits(wish: Wish, recipe: Recipe) -> Bool {
+  recipe.min_proof * 60_000_000 <= wish.proof_micros(recipe) <= recipe.max_proof * 60_000_000
+}
+
 // The best plan for the new batch `id`, or none if no plan fits.
 pub fn find_first_plan(
   state: State,
@@ -11,12 +51,78 @@ pub fn find_first_plan(
   trays: Trays,
   wish: Wish,
 ) -> Plan? {
+  require not state.batches.has(id)
+  claim succeeds == (state.recipes.row(recipe) is some(limits) and is_within_limits(wish, limits))
+  claim if succeeds and result is some(found) {
+    fits_new_batch(state, tx, id, recipe, trays, wish, found)
+  }
+
+  claim every other: Plan {
+    if fits_new_batch(state, tx, id, recipe, trays, wish, other) {
+      succeeds and result is some(found) and is_no_worse(state, wish, found, other)
+    }
+  }
+
+  // The dough doesn't reach the oven past its limit.
+  claim if succeeds and result is some(found) and state.recipes.row(recipe) is some(limits) {
+    found.deck.window.start - found.rack.window.start <= 1m * limits.max_proof
+  }
+
   find_both(state, tx.now, id, find_recipe(state, recipe), trays, wish)
+}
+
+// Whether a new plan for a batch is as wished for its status, and would be accepted by hand.
+spec fn fits_batch(state: State, tx: Tx, id: Str, wish: Wish, plan: Plan) -> Bool {
+  dough = state.batches.row(id) else return false
+  recipe = state.recipes.row(dough.recipe) else return false
+  (held, bake) = (dough.plan.rack, plan.deck.window.start)
+  suits_status = match dough.progress {
+    :planned | :reworking => wish.suits_proof(plan.rack.window, tx.now, recipe)
+    :proofing(rise) => may_bake_at(dough, rise, bake)
+      and bake.micros() - rise.started.micros() >= wish.proof_micros(recipe)
+      and (plan.rack.station, plan.rack.window.start) == (held.station, held.window.start)
+      and plan.rack.window.end == min(held.window.end, bake)
+    :proofed(rise, _) => may_bake_at(dough, rise, bake) and plan.rack == held
+    :baking(_, _, _) | :baked(_, _, _, _) | :discarded | :canceled => false
+  }
+
+  suits_status and wish.suits_bake(plan.deck.window, tx.now) and may_reschedule(state, tx, id, plan)
+}
+
+spec fn may_bake_at(dough: Batch, rise: Rise, at: Moment) -> Bool {
+  at.micros() - rise.started.micros() <= rise.limit * 60_000_000
+    or dough.decision?.verdict == some(:bake)
 }
 
 // The best new plan for the batch `id`, or none if no plan fits.
 pub fn find_new_plan(state: State, tx: Tx, id: Str, wish: Wish) -> Plan? {
+  claim succeeds
+    == (state.batches.row(id) is some(was)
+      and access.may_change(tx, was)
+      and if was.progress is :planned | :reworking {
+        state.recipes.row(was.recipe) is some(limits) and is_within_limits(wish, limits)
+      } else {
+        was.rising() is not none and not was.is_held(tx.now)
+      })
+
+  claim if succeeds and result is some(found) { fits_batch(state, tx, id, wish, found) }
+  claim every other: Plan {
+    if fits_batch(state, tx, id, wish, other) {
+      succeeds and result is some(found) and is_no_worse(state, wish, found, other)
+    }
+  }
+
+  // Dough that follows the plan isn't held at the oven, whether or not it has started to rise.
+  claim if succeeds and result is some(found) and state.batches.row(id) is some(was) {
+    not was.is_held(found.deck.window.start)
+      and if was.rising() is none and state.recipes.row(was.recipe) is some(limits) {
+        found.deck.window.start - found.rack.window.start <= 1m * limits.max_proof
+      }
+  }
+
   dough = batch_to_change(state, tx, id)
+  check_station(state, dough, :rack)
+  check_station(state, dough, :deck)
   (recipe, rack) = (recipe_of(state, dough), dough.plan.rack)
   if dough.is_held(tx.now) { fail needs_decision() }
   match dough.progress {
@@ -24,25 +130,33 @@ pub fn find_new_plan(state: State, tx: Tx, id: Str, wish: Wish) -> Plan? {
     :proofing(rise) => {
       // The rack's booking is cut to end by the bake, which has to leave some of it.
       ready = max(rise.started + 1m * wish.minutes_on_rack(recipe), rack.window.start + 1us)
-      deck = try find_bake(state, tx.now, id, dough, ready, wish)
+      decks = vacancies(state, id, dough.trays, :deck)
+      deck = try wish.find_bake(tx.now, ready, dough.held_after(), decks)
       window = Window { start: rack.window.start, end: min(rack.window.end, deck.window.start) }
       Plan { rack: Booking { ..rack, window }, deck }
     }
 
-    :proofed(_, _) => Plan { rack, deck: try find_bake(state, tx.now, id, dough, tx.now, wish) }
+    :proofed(_, _) => {
+      decks = vacancies(state, id, dough.trays, :deck)
+      Plan { rack, deck: try wish.find_bake(tx.now, ready: tx.now, dough.held_after(), decks) }
+    }
+
     :baking(_, _, _) | :baked(_, _, _, _) | :discarded | :canceled => fail in_oven_or_over()
   }
 }
 
-fn find_bake(
-  state: State,
-  now: Moment,
-  id: Str,
-  dough: Batch,
-  ready: Moment,
-  wish: Wish,
-) -> Booking? {
-  wish.find_bake(now, ready, dough.held_after(), vacancies(state, id, dough.trays, :deck))
+// A search may keep or shorten an open booking, which relies on what was checked when it was made.
+fn check_station(state: State, dough: Batch, kind: Kind) {
+  booking = dough.booking(kind) else return
+  if not state.capacities.has(station_key(kind, booking.station))
+      or state.count_open(kind, booking.station) > max_open_bookings {
+    panic("an open booking is on a station that was set up, and within its quota")
+  }
+}
+
+// Whether the batch `id` has this many trays, if it exists yet.
+spec fn has_trays(state: State, id: Str, trays: Trays) -> Bool {
+  if state.batches.row(id) is some(row) { row.trays == trays }
 }
 
 fn find_both(
@@ -53,6 +167,8 @@ fn find_both(
   trays: Trays,
   wish: Wish,
 ) -> Plan? {
+  proved require has_trays(state, id, trays)
+
   on_rack = 1m * wish.minutes_on_rack(recipe)
   check_proof_times(recipe, on_rack, until_oven: on_rack)
   racks = vacancies(state, id, trays, :rack)
@@ -61,17 +177,53 @@ fn find_both(
 
 // The room for the batch `id` on each station of this kind whose quota has a place for it.
 fn vacancies(state: State, id: Str, trays: Trays, kind: Kind) -> List<Vacancy> {
-  own = state.batches.get(id)?.booking(kind)
-  var found = List<Vacancy>()
-  for ((_, key), capacity) in state.capacities.all().under(kind.name).to_list() {
-    name = Name.of(key) else panic("a station is only saved under a valid name")
-    held = if own?.station == name { own?.window } else { none }
-    others = state.count_open(kind, name) - if held is none { 0 } else { 1 }
-    if others < max_open_bookings {
-      crowding = state.crowding(kind, name, capacity - trays)
-      found.push(Vacancy { name, capacity, crowding, held })
+  proved require has_trays(state, id, trays)
+  claim every listed in result { is_true_of(state, id, trays, kind, listed) }
+  claim every wanted: Booking {
+    if state.has_room_for(id, trays, kind, wanted) {
+      any listed in result { listed.name == wanted.station and listed.fits(wanted.window) }
     }
   }
 
+  keys = state.capacities.all().under(kind.name).keys()
+  var found = List<Vacancy>()
+  for done, (_, key) in keys {
+    invariant every listed in found { is_true_of(state, id, trays, kind, listed) }
+    invariant every wanted: Booking {
+      if state.has_room_for(id, trays, kind, wanted)
+          and keys[..done].has(station_key(kind, wanted.station)) {
+        any listed in found { listed.name == wanted.station and listed.fits(wanted.window) }
+      }
+    }
+
+    name = Name.of(key) else panic("a station is only saved under a valid name")
+    if vacancy(state, id, trays, kind, name) is some(room) { found.push(room) }
+  }
+
   found
+}
+
+spec fn is_true_of(state: State, id: Str, trays: Trays, kind: Kind, listed: Vacancy) -> Bool {
+  listed.capacity == state.capacity(kind, listed.name) and every window: Window {
+    listed.fits(window)
+      == state.has_room_for(id, trays, kind, Booking { station: listed.name, window })
+  }
+}
+
+fn vacancy(state: State, id: Str, trays: Trays, kind: Kind, name: Name) -> Vacancy? {
+  proved require has_trays(state, id, trays)
+  claim if result is some(room) {
+    room.name == name and is_true_of(state, id, trays, kind, room)
+  } else {
+    every wanted: Booking {
+      if wanted.station == name { not state.has_room_for(id, trays, kind, wanted) }
+    }
+  }
+
+  capacity = try state.capacities.get(station_key(kind, name))
+  own = state.batches.get(id)?.booking(kind)
+  held = if own?.station == name { own?.window } else { none }
+  others = state.count_open(kind, name) - if held is none { 0 } else { 1 }
+  if others >= max_open_bookings { return none }
+  Vacancy { name, capacity, crowding: state.crowding(kind, name, capacity - trays), held }
 }

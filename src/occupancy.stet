@@ -178,6 +178,8 @@ pub fn State.peak(self, kind: Kind, name: Str, from: Moment, until: Moment?) -> 
 }
 
 pub fn State.crowding(self, kind: Kind, name: Str, limit: Int) -> Crowding {
+  claim every at: Moment { result.is_over(at) == (@booked(kind, name, at) > limit) }
+
   Crowding(@holds(kind, name), limit)
 }
 

@@ -6,7 +6,7 @@ import error
 import server/saved_state { Tx }
 import ./access
 import ./batch {
-  Batch, Decision, Entry, Event, Note, Step, Verdict, in_oven_or_over, needs_decision,
+  Batch, Decision, Entry, Event, Note, Rise, Step, Verdict, in_oven_or_over, needs_decision,
 }
 import ./changes
 import ./kitchen { Capacity, Kind, Name, Recipe, station_key }
@@ -36,18 +36,21 @@ pub fn set_capacity(edit state: State, now: Moment, kind: Kind, name: Name, capa
   state.capacities.put(station_key(kind, name), capacity)
 }
 
+spec fn may_add(state: State, tx: Tx, id: Str, recipe: Name, trays: Trays, plan: Plan) -> Bool {
+  state.recipes.row(recipe) is some(found)
+    and plan.rack.starts_in_time(tx.now)
+    and plan.is_in_order()
+    and plan.suits(found)
+    and state.has_room_for(id, trays, :rack, plan.rack)
+    and state.has_room_for(id, trays, :deck, plan.deck)
+}
+
 // Books both stages of a new batch.
 pub fn add_batch(edit state: State, tx: Tx, id: Str, recipe: Name, trays: Trays, plan: Plan) {
   require not state.batches.has(id)
 
   // A valid plan is accepted just when there's room on both of its stations.
-  claim succeeds
-    == ((old state).recipes.row(recipe) is some(found)
-      and plan.rack.starts_in_time(tx.now)
-      and plan.is_in_order()
-      and plan.suits(found)
-      and (old state).has_room_for(id, trays, :rack, plan.rack)
-      and (old state).has_room_for(id, trays, :deck, plan.deck))
+  claim succeeds == may_add(old state, tx, id, recipe, trays, plan)
 
   claim if succeeds {
     state.batches.row(id) is some(added)
@@ -73,14 +76,17 @@ spec fn has_room_to_move(state: State, id: Str, dough: Batch, plan: Plan) -> Boo
     and (keeps_deck or state.has_room_for(id, dough.trays, :deck, plan.deck))
 }
 
+spec fn may_reschedule(state: State, tx: Tx, id: Str, plan: Plan) -> Bool {
+  state.batches.row(id) is some(was)
+    and access.may_change(tx, was)
+    and state.recipes.row(was.recipe) is some(recipe)
+    and was.may_move_to(plan, tx.now, recipe)
+    and has_room_to_move(state, id, was, plan)
+}
+
 pub fn reschedule(edit state: State, tx: Tx, id: Str, plan: Plan) {
   // A valid plan is accepted just when there's room for it, and a batch is never in its own way.
-  claim succeeds
-    == ((old state).batches.row(id) is some(was)
-      and access.may_change(tx, was)
-      and (old state).recipes.row(was.recipe) is some(recipe)
-      and was.may_move_to(plan, tx.now, recipe)
-      and has_room_to_move(old state, id, was, plan))
+  claim succeeds == may_reschedule(old state, tx, id, plan)
 
   claim if succeeds {
     state.batches.row(id) is some(moved)

@@ -22,7 +22,7 @@ pub fn Wish.minutes_on_rack(self, recipe: Recipe) -> ProofMinutes {
 
 // What a wish asks for, in the words of README.md and apart from how the search works it out.
 spec fn Wish.may_start(self, at: Moment, now: Moment) -> Bool {
-  at.micros() % 60_000_000 == 0 and at > now and at >= @from
+  at.micros() % 60_000_000 == 0 and at.micros() - now.micros() >= 1_000 and at >= @from
 }
 
 pub spec fn Wish.proof_micros(self, recipe: Recipe) -> Int {
@@ -110,7 +110,8 @@ fn window_at(minute: Int, minutes: Int) -> Window {
   }
 }
 
-fn Wish.first_start(self, now: Moment) -> Int { max(minute_of(now) + 1, first_minute_from(@from)) }
+// All of the millisecond that `now` begins counts as now.
+fn Wish.first_start(self, now: Moment) -> Int { first_minute_from(max(now + 1ms, @from)) }
 
 fn Wish.last_bake_start(self) -> Int { minute_of(@until) - @bake_minutes }
 
