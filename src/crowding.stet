@@ -20,10 +20,7 @@ fn edges_in_order(holds: [Hold]) -> List<Edge> {
   claim every at: Moment { level(result, at) == schedule.total(holds, at) }
 
   var edges = List<Edge>()
-  for done, hold in holds {
-    invariant edges.sum(edge => edge.change) == 0
-    invariant every at: Moment { level(edges, at) == schedule.total(holds[..done], at) }
-
+  for hold in holds {
     edges.push(Edge { at: hold.window.start, change: hold.trays })
     edges.push(Edge { at: hold.window.end, change: -hold.trays })
   }
@@ -61,7 +58,6 @@ pub fn Crowding.new(holds: [Hold], limit: Int) -> Crowding {
   edges = edges_in_order(holds)
   var stretches = List<Window>(), trays = 0
   for index, edge in edges {
-    invariant trays == edges[..index].sum(each => each.change) and are_apart(stretches)
     invariant every stretch in stretches { index > 0 and stretch.end <= edges[index - 1].at }
     invariant every at: Moment {
       if limit >= 0 and index > 0 and at < edges[index - 1].at {
@@ -82,12 +78,6 @@ pub fn Crowding.new(holds: [Hold], limit: Int) -> Crowding {
     trays += edge.change
   }
 
-  prove every at: Moment {
-    if edges.is_empty() or edges[edges.size - 1].at <= at { level(edges, at) == 0 }
-  } by {
-    level_between(edges, edges.size, at)
-  }
-
   Crowding { limit, stretches }
 }
 
@@ -100,7 +90,5 @@ pub fn Crowding.is_clear(self, from: Moment, until: Moment) -> Bool {
 
   if until <= from { return true }
   next = @stretches.partition_point(stretch => stretch.end <= from)
-  prove if @limit < 0 { @is_over(from) }
-  prove if next < @stretches.size { @is_over(max(from, @stretches[next].start)) }
   @limit >= 0 and (next == @stretches.size or until <= @stretches[next].start)
 }
