@@ -37,11 +37,11 @@ listens on `HOST` and `PORT` (127.0.0.1:8080), and keeps its data in the folder 
 | `PUT /recipes/:name` | A lead | Sets `min_proof_minutes` and `max_proof_minutes` |
 | `GET /racks`, `GET /decks`, `GET /recipes` | Any baker | Lists them |
 | `GET /racks/:name`, `GET /decks/:name` | Any baker | Shows its open bookings, in order of time |
-| `POST /batches` | Any baker | Books a `plan` for some `trays` of a `recipe` |
+| `POST /batches` | Any baker | Books a `plan` for some `trays` of a `recipe`, or one that it can `find` |
 | `GET /batches`, `GET /batches?baker=ann` | Any baker | Lists batches, newest first |
 | `GET /batches/held` | Any baker | Lists those that are waiting for a lead |
 | `GET /batches/:id`, `GET /batches/:id/history` | Any baker | Shows a batch, or all that happened to it |
-| `PUT /batches/:id/plan` | Its baker or a lead | Reschedules it, to a new `proof` and `bake` |
+| `PUT /batches/:id/plan` | Its baker or a lead | Reschedules it, to a new `proof` and `bake`, or to what it can `find` |
 | `POST /batches/:id/steps` | Its baker or a lead | Records a `step`, taken now or `at` an earlier time: `start_proof`, `end_proof`, `start_bake`, `end_bake` |
 | `POST /batches/:id/cancel` | Its baker or a lead | Cancels it |
 | `POST /batches/:id/decisions` | A lead | Gives a `verdict` of `bake`, `rework` or `discard`, and maybe a `note` |
@@ -54,6 +54,48 @@ station, but a plan that puts it off or makes it end by now is refused as `under
 A list has `items` and `next`, which you pass as `?from=` for the next page, and takes a `limit` of up
 to 200. A refusal has an `error`, such as `deck_full`, and a `message`. To retry a write safely, send
 it with an `Idempotency-Key` header.
+
+## Finding a plan
+Send `find` in place of a plan, and the best plan that fits is booked as if you had sent it by hand.
+
+    # When is the last chance to have 4 trays baked within five hours?
+    api $BAKER POST /batches '{"recipe": "rye", "trays": 4, "find": {
+      "bake_minutes": 40, "until": "'$(at 300)'", "prefer": "latest", "preview": true}}'
+
+    # Book the first chance, and then move that batch to start no sooner than two hours from now.
+    ID=$(api $BAKER POST /batches '{"recipe": "rye", "trays": 4, "find": {
+      "proof_minutes": 60, "bake_minutes": 40, "until": "'$(at 300)'"}}' | cut -d'"' -f4)
+    api $BAKER PUT /batches/$ID/plan '{"find": {
+      "bake_minutes": 40, "from": "'$(at 120)'", "until": "'$(at 300)'"}}'
+
+| Field | What it says | Default |
+|-|-|-|
+| `bake_minutes` | The bake's length, 1 to 1,440 | Required |
+| `proof_minutes` | The time on the rack, 1 to 525,600 | The recipe's minimum, or 1 if that's 0 |
+| `from` | No start that's chosen is before this | Now |
+| `until` | The bake ends by this, which is after `from` by at most 14 days | Required |
+| `prefer` | The `earliest` bake or the `latest` | `earliest` |
+| `preview` | Whether to just show `{"plan": …}`, or the refusal, and book nothing | `false` |
+
+Each start that's chosen is a whole minute, and later than now. All the trays go on one rack and one
+deck, where the batch's own bookings don't count against it. Dough may wait on the bench, within the
+recipe's maximum. Of the plans that fit, you get the one with:
+1. the earliest bake, or the latest if that's preferred;
+2. then the shortest wait on the bench;
+3. then the deck and the rack of smallest capacity;
+4. then those that come first by name, in byte order.
+
+If none fits and no other refusal applies, the answer is 409 `no_room`.
+
+| The batch is | What a search does |
+|-|-|
+| New, `planned` or `reworking` | Finds both stages. A `proof_minutes` outside the recipe's limits gets `proof_too_short` or `would_overproof` |
+| `proofing` | Finds a bake that starts at least `proof_minutes` after the recorded start, and later than the rack booking starts. That booking is cut to end at the bake, if it would run past it |
+| `proofed` | Finds a bake, and leaves the rack booking as it is. `proof_minutes` is unused |
+| `held` | Gets 409 `overproofed` |
+| `baking`, `baked`, `discarded` or `canceled` | Gets 409 `too_late` |
+
+Rising dough's bake starts no later than `bake_by`, unless a lead has decided to bake it.
 
 ## What's proved, and what isn't
 ### Proved for every route
@@ -88,6 +130,11 @@ tested that a route passes on what was sent, and shows what was saved.
 - A batch is booked, or is rescheduled for its baker or a lead, just when the plan meets the rules in
   NOTES.md and the time that it adds has room, within its station's capacity and quota. It then has
   that plan, and no other batch has changed.
+- A plan that's found meets the rules under "Finding a plan", and would be accepted by hand in that same
+  change. It doesn't have dough reach the oven past its limit, unless a lead has decided to bake it.
+- A search finds nothing only when no such plan exists, and otherwise finds the first in that order. It's
+  refused just for a missing recipe or batch, someone else's batch, a status that rules it out, or a
+  `proof_minutes` outside the limits of dough that hasn't started. The search itself can only read.
 - A capacity is refused just when more than that is booked at some moment from now on.
 - Dough is held just when it has risen past its limit with no decision to bake it. Any lead can give a
   held batch any verdict.
@@ -100,7 +147,9 @@ tested that a route passes on what was sent, and shows what was saved.
 - Sign-in, the JSON, the lists, and which error a refusal has.
 - That a valid request doesn't panic, and that canceling, or going into the oven at a time before a
   lead's approval, is accepted when it should be.
+- That a search gets its defaults for `from` and `prefer` and keeps to 14 days, that what it finds is then
+  booked unless it's a preview, and that it answers within a second with 20 stations and 5,000 open batches.
 - That callers who act at once are served one at a time, and that what was confirmed survives a crash.
 
-The tests compare the planner with a slow model, break each rule on purpose, race callers against each
-other, and crash the server as it writes.
+The tests compare the planner and the search with slow models, break each rule on purpose, race callers
+against each other, and crash the server as it writes.
