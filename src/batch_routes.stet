@@ -32,10 +32,9 @@ fn view(state: State, id: Str, now: Moment) -> BatchView {
 // A plan is either sent by hand or searched for.
 type Asked = by_hand(Plan) | search(Find)
 
-fn read_asked(plan: PlanView?, find: Find?) -> Asked {
-  search = find else return :by_hand(views.read_plan(error.check_field("plan", plan, "is needed")))
-  error.check(plan is none, "send a plan or find, but not both")
-  :search(search)
+fn search_alone(find: Find, has_plan: Bool) -> Asked {
+  error.check(not has_plan, "send a plan or find, but not both")
+  :search(find)
 }
 
 fn no_room() -> error.Error {
@@ -53,8 +52,13 @@ fn preview(edit tx: Tx, plan: Plan) -> Response {
 data NewBatch { recipe: Name, trays: Trays, plan: PlanView?, find: Find? }
 NewBatch is Json { null_is_none = false }
 
+fn NewBatch.read(self) -> Asked {
+  if @find is some(find) { return search_alone(find, @plan is not none) }
+  :by_hand(views.read_plan(error.check_field("plan", @plan, "is needed")))
+}
+
 fn add(caller: SignedIn<Text>, request: Request, new: NewBatch) -> Response {
-  asked = read_asked(new.plan, new.find)
+  asked = new.read()
   database.write(request, caller, (state, tx) => {
     id = tx.new_id()
     plan = match asked {
@@ -130,16 +134,18 @@ fn record(caller: SignedIn<Text>, request: Request, id: Str, new: NewStep) -> Re
 data NewPlan { proof: RackTime?, bake: DeckTime?, find: Find? }
 NewPlan is Json { null_is_none = false }
 
-fn NewPlan.by_hand(self) -> PlanView? {
-  if @find is not none and @proof is none and @bake is none { return none }
-  PlanView {
-    proof: error.check_field("proof", @proof, "is needed"),
-    bake: error.check_field("bake", @bake, "is needed"),
+fn NewPlan.read(self) -> Asked {
+  if @find is some(find) {
+    return search_alone(find, @proof is not none or @bake is not none)
   }
+
+  proof_time = error.check_field("proof", @proof, "is needed")
+  bake_time = error.check_field("bake", @bake, "is needed")
+  :by_hand(views.read_plan(PlanView { proof: proof_time, bake: bake_time }))
 }
 
 fn reschedule(caller: SignedIn<Text>, request: Request, id: Str, new: NewPlan) -> Response {
-  asked = read_asked(new.by_hand(), new.find)
+  asked = new.read()
   database.write(request, caller, (state, tx) => {
     plan = match asked {
       :by_hand(sent) => sent

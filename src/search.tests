@@ -258,6 +258,9 @@ test "a batch is moved by a whole plan or a search, and nothing else" {
     ] {
       expect replan(person("ann"), booked.text_at("id"), "\{{fields}}").status() == 400
     }
+
+    refusal = replan(person("ann"), booked.text_at("id"), "\{{find},{on_rack}}")
+    expect refusal.text_at("message") == "send a plan or find, but not both"
   })
 }
 
