@@ -1,7 +1,9 @@
 # Notes
 
 ## Open questions
-None.
+- What should happen when a batch's new number of trays doesn't fit? The ticket lists no refusal for that,
+  but rule 1 forbids overbooking. So for now it gets 409 `rack_full` or `deck_full`, and the baker has to
+  move the batch first. That's so even if the only minutes that lack room have already passed.
 
 ## Rules that must always hold
 1. No rack or deck is ever booked for more trays than it holds, even when two of us claim it at once.
@@ -21,6 +23,9 @@ None.
 11. I get `no_room` only when no plan fits, and otherwise the best one by the order in README.md. Bakers who
     search at once are answered as if one after another, and never get `rack_full` or `deck_full`.
 12. A search never changes anyone else's batch, and a preview or a refusal changes nothing at all.
+13. Changing my trays leaves my batch's plan, status, recorded times, `bake_by` and decision as they were,
+    and changes no other batch.
+14. From its history I can tell every number of trays that my batch has had, and who changed it when.
 
 ## Other rules
 - A booking includes its start and not its end, so one may start as another ends. Dough that has
@@ -66,7 +71,11 @@ None.
   decision if it overproofs again.
 - A batch can be canceled until it's in the oven, but not while its dough is overproofed, unless a lead
   has sent it to be reworked. Then its baker may cancel it too, and the decision stays on record.
-- A batch's recipe and trays never change. To change them, cancel it and book another.
+- A batch's recipe never changes. To change it, cancel the batch and book another.
+- A batch's trays can be changed until it's in the oven or over, but not while it's held. Overproofed
+  dough that a lead has decided to bake or rework isn't held.
+- More trays need room for the whole of each open booking, including any of it that's in the past. Fewer
+  trays are never refused for room, and nor are those of dough that's waiting to be reworked.
 - A reworked, discarded or canceled batch's recorded times are only shown in its history.
 - A capacity can't be lowered below what's booked from now on. Nothing is ever deleted, but a
   capacity of 0 takes a rack or a deck out of service.
