@@ -42,6 +42,7 @@ listens on `HOST` and `PORT` (127.0.0.1:8080), and keeps its data in the folder 
 | `GET /batches/held` | Any baker | Lists those that are waiting for a lead |
 | `GET /batches/:id`, `GET /batches/:id/history` | Any baker | Shows a batch, or all that happened to it |
 | `PUT /batches/:id/plan` | Its baker or a lead | Reschedules it, to a new `proof` and `bake`, or to what it can `find` |
+| `PUT /batches/:id/trays` | Its baker or a lead | Changes its number of `trays`, and keeps its plan |
 | `POST /batches/:id/steps` | Its baker or a lead | Records a `step`, taken now or `at` an earlier time: `start_proof`, `end_proof`, `start_bake`, `end_bake` |
 | `POST /batches/:id/cancel` | Its baker or a lead | Cancels it |
 | `POST /batches/:id/decisions` | A lead | Gives a `verdict` of `bake`, `rework` or `discard`, and maybe a `note` |

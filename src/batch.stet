@@ -284,6 +284,17 @@ pub fn Batch.reschedule(edit self, take plan: Plan, now: Moment, recipe: Recipe)
   if @progress is :reworking { @progress = :planned }
 }
 
+// Corrects the number of trays. Whether its stations have room is for the caller to check.
+pub fn Batch.set_trays(edit self, trays: Trays, now: Moment) {
+  match @progress {
+    :planned | :reworking => {}
+    :proofing(_) | :proofed(_, _) => if @is_held(now) { fail needs_decision() }
+    :baking(_, _, _) | :baked(_, _, _, _) | :discarded | :canceled => fail in_oven_or_over()
+  }
+
+  @trays = trays
+}
+
 pub fn Batch.cancel(edit self, now: Moment) {
   match @progress {
     :planned | :reworking => {}
@@ -325,6 +336,7 @@ pub type Event =
   | recorded(Step, Moment)
   | decided(Verdict, Note)
   | canceled
+  | trays_changed(previous: Trays, trays: Trays)
 
 // A line of a batch's history. `at` is when the service was told.
 pub data Entry { by: Text, at: Moment, event: Event }

@@ -21,6 +21,7 @@ pub fn add_routes(edit router: http.Router<Text>) {
   router.read("GET /batches/:id/history", show_history)
   router.write("POST /batches/:id/steps", record)
   router.write("PUT /batches/:id/plan", reschedule)
+  router.write("PUT /batches/:id/trays", set_trays)
   router.write("POST /batches/:id/cancel", cancel)
   router.write("POST /batches/:id/decisions", decide)
 }
@@ -158,6 +159,15 @@ fn reschedule(caller: SignedIn<Text>, request: Request, id: Str, new: NewPlan) -
     }
 
     planner.reschedule(edit state, tx, id, plan)
+    http.json_of(200, view(state, id, tx.now))
+  })
+}
+
+data NewTrays is Json { trays: Trays }
+
+fn set_trays(caller: SignedIn<Text>, request: Request, id: Str, new: NewTrays) -> Response {
+  database.write(request, caller, (state, tx) => {
+    planner.set_trays(edit state, tx, id, new.trays)
     http.json_of(200, view(state, id, tx.now))
   })
 }

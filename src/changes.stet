@@ -4,9 +4,16 @@ import ./batch { Batch, Decision, Entry, Step }
 import ./kitchen { Kind, Recipe }
 
 // Another recipe would bring another limit, and the history tells of neither.
-pub fn keeps_its_dough(was: Batch?, row: Batch) -> Bool {
+pub fn keeps_its_recipe(was: Batch?, row: Batch) -> Bool {
   earlier = was else return true
-  row.recipe == earlier.recipe and row.trays == earlier.trays
+  row.recipe == earlier.recipe
+}
+
+// Trays only change before the oven, and not while the dough is waiting for a lead.
+pub fn trays_change_in_time(was: Batch?, row: Batch, now: Moment) -> Bool {
+  earlier = was else return true
+  is_before_oven = earlier.progress is :planned | :proofing(_) | :proofed(_, _) | :reworking
+  row.trays == earlier.trays or (is_before_oven and not earlier.is_held(now))
 }
 
 pub fn new_rise_takes_limit(was: Batch?, row: Batch, recipe: Recipe?) -> Bool {
@@ -77,13 +84,14 @@ pub fn follows_verdict(was: Batch?, row: Batch, now: Moment) -> Bool {
 }
 
 // Whether a line of history is true, and leaves out nothing that changed. A batch keeps only its
-// latest plan, rise and decision, so the line is all that will be left of them.
+// latest plan, trays, rise and decision, so the line is all that will be left of them.
 pub fn is_told_by(was: Batch?, row: Batch, line: Entry) -> Bool {
   earlier = was
     else return line.event == :booked(row.plan)
       and row.progress is :planned
       and row.decision is none
 
+  if row.trays != earlier.trays and line.event is not :trays_changed(_, _) { return false }
   (same_plan, same_decision) = (row.plan == earlier.plan, row.decision == earlier.decision)
   match line.event {
     :booked(_) => false
@@ -99,6 +107,11 @@ pub fn is_told_by(was: Batch?, row: Batch, line: Entry) -> Bool {
       and same_plan
     :canceled => earlier.progress is not :canceled
       and row.progress is :canceled
+      and same_plan
+      and same_decision
+    :trays_changed(previous, trays) => (previous, trays) == (earlier.trays, row.trays)
+      and trays != previous
+      and row.progress == earlier.progress
       and same_plan
       and same_decision
   }

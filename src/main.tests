@@ -130,6 +130,7 @@ fn set_up_baker(name: Str) -> Customer {
   _ = rule_on(lea, reworked, "rework", name)
   _ = replan(baker, reworked, plan((30, 90), (90, 120)))
   _ = rule_on(lea, approved, "bake", name)
+  _ = scene.recount(baker, reworked, 2)
   for each_step in ["end_proof", "start_bake", "end_bake"] { _ = step(baker, approved, each_step) }
   _ = held_batch(baker)
   leads_only = "PUT POST /racks/* /decks/* /recipes/* /batches/:id/decisions"

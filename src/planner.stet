@@ -136,6 +136,15 @@ pub fn record(edit state: State, tx: Tx, id: Str, step: Step, at: Moment) {
   save(edit state, tx, id, changed, :recorded(step, taken))
 }
 
+pub fn set_trays(edit state: State, tx: Tx, id: Str, trays: Trays) {
+  var changed = batch_to_change(state, tx, id)
+  previous = changed.trays
+  changed.set_trays(trays, tx.now)
+  if trays != previous {
+    save(edit state, tx, id, changed, :trays_changed(previous, trays))
+  }
+}
+
 pub fn cancel(edit state: State, tx: Tx, id: Str) {
   claim if succeeds { state.batches.row(id)?.progress == some(:canceled) }
   claim state.batches.differs_only_at((old state).batches, id)

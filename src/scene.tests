@@ -61,6 +61,10 @@ pub fn replan(baker: TestClient, id: Str, plan_json: Str) -> Reply {
   baker.put("/batches/{id}/plan", plan_json)
 }
 
+pub fn recount(baker: TestClient, id: Str, trays: Int) -> Reply {
+  baker.put("/batches/{id}/trays", json.object().put("trays", trays).finish())
+}
+
 pub fn call_off(baker: TestClient, id: Str) -> Reply { baker.post("/batches/{id}/cancel", "") }
 
 pub fn rule_on(lead: TestClient, id: Str, verdict: Str, note: Str = "") -> Reply {

@@ -136,12 +136,20 @@ pub State is saved_state.Stored {
     kept_end_is_final = tx.keeps_rule("a batch that's over never changes", end_is_final)
     proved require kept_end_is_final
 
-    same_dough = batches.all_changes(before.batches, (_, was, saved) => {
-      saved is some(row) and changes.keeps_its_dough(was, row)
+    same_recipe = batches.all_changes(before.batches, (_, was, saved) => {
+      saved is some(row) and changes.keeps_its_recipe(was, row)
     })
 
-    kept_same_dough = tx.keeps_rule("a batch keeps its recipe and its trays", same_dough)
-    proved require kept_same_dough
+    kept_same_recipe = tx.keeps_rule("a batch keeps its recipe", same_recipe)
+    proved require kept_same_recipe
+
+    trays_in_time = batches.all_changes(before.batches, (_, was, saved) => {
+      saved is some(row) and changes.trays_change_in_time(was, row, tx.now)
+    })
+
+    kept_trays_in_time =
+      tx.keeps_rule("trays only change before the oven, and not while held", trays_in_time)
+    proved require kept_trays_in_time
 
     takes_limit = batches.all_changes(before.batches, (_, was, saved) => {
       saved is some(row) and changes.new_rise_takes_limit(was, row, before.recipes.get(row.recipe))

@@ -201,10 +201,10 @@ test "a recipe is never removed" {
     == "a recipe is never removed"
 }
 
-test "a batch doesn't become another recipe, or another amount" {
-  for row in [Batch("ann", "spelt", 4, dough(4).plan), dough(1)] {
-    expect broken_rule(busy_kitchen(), "ann", state => save(edit state, "ann", "a", row))
-      == "a batch keeps its recipe and its trays"
+test "a batch doesn't become another recipe, or another amount unless its history says so" {
+  spelt = Batch("ann", "spelt", 4, dough(4).plan)
+  for (row, rule) in [(spelt, "a batch keeps its recipe"), (dough(1), untrue_line)] {
+    expect broken_rule(busy_kitchen(), "ann", state => save(edit state, "ann", "a", row)) == rule
   }
 }
 

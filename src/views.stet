@@ -143,6 +143,8 @@ pub data EntryView is Json {
   happened_at: Moment? = none,
   verdict: Verdict? = none,
   note: Text? = none,
+  trays: Int? = none,
+  previous_trays: Int? = none,
 }
 
 pub fn show_entry(entry: Entry) -> EntryView {
@@ -153,5 +155,12 @@ pub fn show_entry(entry: Entry) -> EntryView {
     :decided(verdict, note) => EntryView { by, at, event: "decided", verdict, note }
     :canceled => EntryView { by, at, event: "canceled" }
     :recorded(step, happened_at) => EntryView { by, at, event: step.name, happened_at }
+    :trays_changed(previous_trays, trays) => EntryView {
+      by,
+      at,
+      event: "trays_changed",
+      trays,
+      previous_trays,
+    }
   }
 }
