@@ -56,3 +56,6 @@ pub fn forged(dough: Batch, progress: Progress, decision: Decision?) -> Batch {
 
 // The same, for a plan that `reschedule` might refuse.
 pub fn with_plan(dough: Batch, plan: Plan) -> Batch { Batch { ..dough, plan } }
+
+// The same, for trays that `set_trays` might refuse.
+pub fn with_trays(dough: Batch, trays: Trays) -> Batch { Batch { ..dough, trays } }

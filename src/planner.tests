@@ -32,6 +32,7 @@ type Action =
   | set_recipe(shortest: Int, longest: Int)
   | add(trays: Trays, slots: List<Slot>)
   | move(dough: Int, slots: List<Slot>)
+  | set_trays(dough: Int, trays: Trays)
   | record(dough: Int, step: Int, at: Int)
   | cancel(dough: Int)
   | decide(dough: Int, verdict: Verdict)
@@ -100,6 +101,14 @@ fn Model.move(edit self, index: Int, slots: [Slot]) -> Bool {
   true
 }
 
+fn Model.set_trays(edit self, index: Int, trays: Int) -> Bool {
+  (before, was) = (copy self, copy @doughs[index])
+  if was.is_dropped or was.times.size > 2 { return false }
+  if was.is_too_risen(@now) and not was.is_approved { return false }
+  @doughs[index].trays = trays
+  not was.slots.any(slot => @overfills(before, slot))
+}
+
 fn Model.record(edit self, index: Int, step: Int, at: Int) -> Bool {
   edit dough = @doughs[index]
   if dough.is_dropped or dough.needs_plan or step != dough.times.size or at > @now { return false }
@@ -129,6 +138,7 @@ fn Model.take_action(edit self, action: Action) -> Bool {
       return @move(@doughs.size - 1, slots)
     }
     :move(index, slots) => return @move(index, slots)
+    :set_trays(index, trays) => return @set_trays(index, trays)
     :record(index, step, at) => return @record(index, step, at)
     :cancel(index) => {
       edit dough = @doughs[index]
@@ -159,7 +169,7 @@ fn Model.draw(self, edit rng: random.Rng) -> Action {
   index = @doughs.size - 1 - rng.below(min(@doughs.size, 4))
   dough = @doughs[index]
   held = dough.slots[0]
-  match rng.below(24) {
+  match rng.below(27) {
     0..=3 => :wait
     4 => :set_capacity(rng.below(4), 1 + rng.below(5))
     5 => :set_recipe(rng.below(3), 2 + rng.below(3))
@@ -176,6 +186,7 @@ fn Model.draw(self, edit rng: random.Rng) -> Action {
       slot.end = max(slot.start + 1, slot.end - 1 + 2 * rng.below(2))
       :move(index, slots)
     }
+    19..=21 => :set_trays(index, 1 + rng.below(4))
     else => :record(index, dough.times.size % 4, @now - rng.below(4))
   }
 }
@@ -210,6 +221,7 @@ fn run(edit state: State, edit ids: List<Text>, tx: Tx, action: Action) {
       ids.push(id)
     }
     :move(index, slots) => reschedule(edit state, tx, ids[index], plan_of(slots))
+    :set_trays(index, trays) => set_trays(edit state, tx, ids[index], trays)
     :record(index, step, at) => record(edit state, tx, ids[index], Step.all[step], moment(at))
     :cancel(index) => cancel(edit state, tx, ids[index])
     :decide(index, verdict) => decide(edit state, tx, ids[index], verdict, "")
@@ -225,7 +237,7 @@ fn compare(state: State, ids: [Text], model: Model) {
     expect real.is_held(now) == is_held and listed_as_held.has(ids[index]) == is_held
 
     shown = views.show_batch(ids[index], real, now)
-    expect (shown.status == "held") == is_held
+    expect (shown.status == "held") == is_held and shown.trays == dough.trays
     views.Recorded { start_proof, end_proof, start_bake, end_bake } = shown.recorded
     for step, at in [start_proof, end_proof, start_bake, end_bake] {
       expect at
@@ -245,7 +257,7 @@ fn Model.has_moved_past_excess(self, before: Model, index: Int, slots: [Slot]) -
 }
 
 test "the planner allows and refuses just what the model does" {
-  var seen = Set<Text>()
+  var seen = Set<Text>(), trays_refused = Set<Text>()
   for seed in 0..40 {
     var rng = random.new(u64(seed)), model = Model {}, state = State {}, ids = List<Text>()
     state.recipes.put("rye", Recipe { min_proof: 10, max_proof: 30 })
@@ -261,6 +273,7 @@ test "the planner allows and refuses just what the model does" {
       run(edit next, edit ids, tx, action) catch e {
         expect not is_allowed
         seen.add("{e.code}")
+        if action is :set_trays(_, _) { trays_refused.add("{e.code}") }
         continue
       }
 
@@ -285,6 +298,7 @@ test "the planner allows and refuses just what the model does" {
     == "already_approved already_booked baked deck_full in_the_future in_the_past "
       + "moved_past_excess not_held out_of_order overproofed proof_too_short rack_full too_early "
       + "too_late under_way would_overproof wrong_step"
+  expect trays_refused.keys().sorted().join(" ") == "deck_full overproofed rack_full too_late"
 }
 
 // A baker's clock may give microseconds, but the store rounds `tx.now` down to the millisecond.

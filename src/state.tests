@@ -338,9 +338,13 @@ test "each change passes with its own line of history, and with no other" {
     (held, held, :rescheduled(held.plan)),
     (dough(4), with_steps([-100]), :recorded(:start_proof, minute(-100))),
     (dough(4), canceled(), :canceled),
+    (dough(4), dough(5), :trays_changed(4, 5)),
+    (dough(4), dough(3), :trays_changed(4, 3)),
+    (dough(3), dough(5), :trays_changed(3, 5)),
   ]
 
-  events = told.map(each => each.2) + [:booked(held.plan), :decided(:bake, "")]
+  events =
+    told.map(each => each.2) + [:booked(held.plan), :decided(:bake, ""), :trays_changed(4, 4)]
   for (was, row, true_event) in told {
     for event in events {
       expect broken_by_line(was, row, event)
@@ -354,6 +358,41 @@ test "a line of history can't hide a second change, or tell of a decision again"
   expect broken_by_line(held, moved(approved), :rescheduled(moved(approved).plan)) == untrue_line
   expect broken_by_line(held, moved(approved), :decided(:bake, "slack")) == untrue_line
   expect broken_by_line(approved, approved, :decided(:bake, "slack")) == untrue_line
+}
+
+test "trays don't change along with anything else, whichever of the two the line tells" {
+  (rising, approved) = (with_steps([-10]), after_verdict(:bake))
+  discarded = batch.forged(approved, :discarded, by_lea(:discard))
+  others: List<(Batch, Batch, batch.Event)> = [
+    (dough(4), moved(dough(4)), :rescheduled(moved(dough(4)).plan)),
+    (dough(4), rising, :recorded(:start_proof, minute(-10))),
+    (dough(4), canceled(), :canceled),
+    (approved, discarded, :decided(:discard, "slack")),
+  ]
+
+  for (was, row, other_event) in others {
+    expect broken_by_line(was, row, other_event) is none
+    for event in [other_event, :trays_changed(4, 5)] {
+      expect broken_by_line(was, batch.with_trays(row, 5), event) == untrue_line
+    }
+  }
+}
+
+test "trays don't change in the oven, or while the dough is held" {
+  rule = "trays only change before the oven, and not while held"
+  for (was, may_change) in [
+    (dough(4), true),
+    (with_steps([-90]), true),
+    (with_steps([-91]), false),
+    (with_steps([-90, -30]), true),
+    (with_steps([-91, -30]), false),
+    (after_verdict(:bake), true),
+    (after_verdict(:rework), true),
+    (with_steps([-60, -30, -20]), false),
+  ] {
+    expect broken_by_line(was, batch.with_trays(was, 5), :trays_changed(4, 5))
+      == if may_change { none } else { some(rule) }
+  }
 }
 
 test "a line of history doesn't skip a number, or belong to no batch" {
