@@ -1,6 +1,7 @@
 // Scenes in which bakers change a batch's number of trays.
 import json
-import server/scenarios { kill, start }
+import tasks
+import server/scenarios { kill, move_clock, start }
 import ./main
 import ./scene {
   at, book, call_off, capacity, limits, outcome, person, plan, recount, replan, rule_on, step,
@@ -182,5 +183,100 @@ test "more trays have to fit on both stations, beside what others have booked" {
     expect outcome(book(bo, 12, left_top((59, 130), (130, 160)))) == "201"
     expect_refusal("lea", id, 9, "409 rack_full")
     expect listed() == [[8, 12, 4], [8, 4, 12]]
+  })
+}
+
+test "bookings that began long ago take more trays, if all of their minutes have room" {
+  with_batch(id => {
+    expect outcome(book(person("bo"), 12, left_top((0, 30), (30, 60)))) == "201"  // It stays open.
+    move_clock(40m)
+    expect_recount("ann", id, 8, "planned")
+    expect_refusal("ann", id, 9, "409 rack_full")
+    expect outcome(replan(person("ann"), id, left_top((40, 70), (70, 110)))) == "200"
+    expect_recount("ann", id, 9, "planned")
+  })
+}
+
+test "fewer trays need no room, and nor does a stage that has ended" {
+  with_batch(id => {
+    ann = person("ann")
+    _ = step(ann, id, "start_proof", 0)
+    move_clock(70m)
+    expect outcome(person("lea").put("/racks/left", capacity(0))) == "200"
+    expect_refusal("ann", id, 7, "409 rack_full")
+    for trays in [6, 1] { expect_recount("ann", id, trays, "proofing") }
+    _ = step(ann, id, "end_proof")
+    expect_recount("ann", id, 12, "proofed")
+    expect_refusal("ann", id, 13, "409 deck_full")
+  })
+}
+
+test "approved dough can change its trays, and reworked dough only needs room once it's planned" {
+  with_batch(id => {
+    (ann, lea) = (person("ann"), person("lea"))
+    _ = step(ann, id, "start_proof", -100)
+    expect outcome(rule_on(lea, id, "bake")) == "200"
+    expect_recount("ann", id, 7, "proofing")
+    expect outcome(rule_on(lea, id, "rework")) == "200"
+    for trays in [100_000, 13] { expect_recount("ann", id, trays, "reworking") }
+    expect outcome(replan(ann, id, left_top((0, 60), (60, 100)))) == "409 deck_full"
+  })
+}
+
+test "a retry doesn't undo a later number, even if its first try changed nothing" {
+  with_batch(id => {
+    (ann, trays) = (person("ann").with_header("idempotency-key", "one"), each(6, 7))
+    first = recount(ann, id, trays)
+    expect_recount("lea", id, 8, "planned")
+    expect first.status() == 200 and recount(ann, id, trays).body == first.body
+    expect listed() == [[8], [8]]
+  })
+}
+
+test "when two batches grow as a third is booked and their deck shrinks, only one gets the room" {
+  with_batch(id => {
+    (bo, lea, usual) = (person("bo"), person("lea"), left_top((0, 60), (60, 100)))
+    other = book(bo, 3, usual).text_at("id")
+    outcomes = simulate(only: [], () => tasks.map_index(4, i => outcome(match i {
+      0 => recount(person("ann"), id, 8)
+      1 => recount(bo, other, 5)
+      2 => book(lea, 2, usual)
+      else => lea.put("/decks/top", capacity(10))
+    })))
+
+    expect outcomes.count(each => each.starts_with("409")) == 3
+    winner = outcomes.find_where(each => each.starts_with("20")) else panic("nobody got the room")
+    by_winner: List<List<Int>> = [[3, 8], [5, 6], [2, 3, 6], [3, 6]]
+    for trays in listed() { expect trays.sorted() == by_winner[winner] }
+  })
+}
+
+test "when a baker and a lead send numbers at once, each line follows from the one before" {
+  with_batch(id => {
+    senders = [("ann", 7), ("lea", 8)]
+    outcomes = simulate(only: [], () => tasks.map_index(2, i => {
+      outcome(recount(person(senders[i].0), id, senders[i].1))
+    }))
+
+    expect outcomes == ["200", "200"]
+    expect history(id)[1..]
+      == if listed() == [[8], [8]] {
+        ["ann trays_changed 6 to 7", "lea trays_changed 7 to 8"]
+      } else {
+        ["lea trays_changed 6 to 8", "ann trays_changed 8 to 7"]
+      }
+  })
+}
+
+test "whatever fails, a new number is saved along with its line of history, or not at all" {
+  set_time_limit(5m)
+  with_batch(id => {
+    reply = simulate(() => recount(person("ann"), id, 7))
+    if listed() == [[7], [7]] {
+      expect history(id) == ["ann booked", "ann trays_changed 6 to 7"]
+    } else {
+      expect listed() == [[6], [6]] and history(id) == ["ann booked"]
+      expect reply.end is not :status(200)
+    }
   })
 }
