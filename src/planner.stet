@@ -136,7 +136,31 @@ pub fn record(edit state: State, tx: Tx, id: Str, step: Step, at: Moment) {
   save(edit state, tx, id, changed, :recorded(step, taken))
 }
 
+// Whether each open booking of the batch `id` would have room with this many trays.
+spec fn has_room_to_grow(state: State, id: Str, dough: Batch, trays: Trays) -> Bool {
+  every kind: Kind {
+    if dough.open_booking(kind) is some(held) { state.has_room_for(id, trays, kind, held) }
+  }
+}
+
 pub fn set_trays(edit state: State, tx: Tx, id: Str, trays: Trays) {
+  // Only more trays can be refused for room, and the plan's times and recipe's limits don't count.
+  claim succeeds
+    == ((old state).batches.row(id) is some(was)
+      and access.may_change(tx, was)
+      and was.progress is :planned | :proofing(_) | :proofed(_, _) | :reworking
+      and not was.is_held(tx.now)
+      and (trays <= was.trays or has_room_to_grow(old state, id, was, trays)))
+
+  claim if succeeds and (old state).batches.row(id) is some(was) {
+    state.batches.row(id) is some(row)
+      and (row.trays, row.baker, row.recipe) == (trays, was.baker, was.recipe)
+      and (row.plan, row.progress, row.decision) == (was.plan, was.progress, was.decision)
+  }
+
+  claim if (old state).batches.row(id)?.trays == trays { identical(state, old state) }
+  claim state.batches.differs_only_at((old state).batches, id)
+
   var changed = batch_to_change(state, tx, id)
   previous = changed.trays
   changed.set_trays(trays, tx.now)
