@@ -98,6 +98,17 @@ If none fits and no other refusal applies, the answer is 409 `no_room`.
 
 Rising dough's bake starts no later than `bake_by`, unless a lead has decided to bake it.
 
+## Changing the trays
+    api $BAKER PUT /batches/$ID/trays '{"trays": 5}'
+
+This takes 1 to 100,000 trays, for a batch that's `planned`, `proofing`, `proofed` or `reworking`. One
+that's `held` gets 409 `overproofed`, and any other gets 409 `too_late`. The plan stays as it is, so
+more trays than its open bookings have room for get 409 `rack_full` or `deck_full`. Then move the batch
+to where there's room, and send the number again.
+
+The history gets a line whose `event` is `trays_changed`, with `trays` and `previous_trays`, unless the
+batch already had that number.
+
 ## What's proved, and what isn't
 ### Proved for every route
 These take the store's word that it makes changes one at a time and saves nothing of one that fails,
@@ -110,7 +121,9 @@ a held batch, or bring back a booking that had passed before its station's capac
 - While a stage is under way, its booking is never put off into the future, or changed to one that's
   over. If it covered the present, it still does after any change that leaves the stage under way.
   After an early start or an overrun, though, dough can be on a station at a time that it hasn't booked.
-- A new rise takes the limit that the batch's recipe has then. A batch keeps its recipe and its trays.
+- A new rise takes the limit that the batch's recipe has then. A batch keeps its recipe.
+- A batch's trays only change before it's in the oven, and not while it's held. That change leaves its
+  plan, its progress, its recorded times, its limit and its decision as they were.
 - A batch that went into the oven was within its limit by its recorded times, or a lead had already
   decided to bake it. A held batch stays held until a lead decides, and nothing else restarts a rise.
 - Only overproofed dough gets a verdict, and it gets what the verdict says. Nothing is reworked or
@@ -120,8 +133,9 @@ a held batch, or bring back a booking that had passed before its station's capac
 - Only a lead sets a capacity or a recipe's limits, or makes a decision, and it has that lead's name.
 - Only a batch's baker or a lead changes it, and nobody does once it's baked, discarded or canceled.
 - Each change to a batch adds one line to its history, with the caller's name and the time. The line
-  tells just what changed: the new plan, the step and its time, the verdict and its note, or the
-  canceling. No line is ever changed, and no line, batch, recipe, rack or deck is ever removed.
+  tells just what changed: the new plan, the old and new trays, the step and its time, the verdict and
+  its note, or the canceling. No line is ever changed, and no line, batch, recipe, rack or deck is ever
+  removed.
 
 `State.rules` also checks each change before it's saved.
 
@@ -136,6 +150,9 @@ tested that a route passes on what was sent, and shows what was saved.
 - A search finds nothing only when no such plan exists, and otherwise finds the first in that order. It's
   refused just for a missing recipe or batch, someone else's batch, a status that rules it out, or a
   `proof_minutes` outside the limits of dough that hasn't started. The search itself can only read.
+- A number of trays is accepted from a batch's baker or a lead just when the status allows it and, if it's
+  more than before, each open booking has room. The batch then has that number, and no other batch has
+  changed. The number that it already has changes nothing, and adds no line.
 - A capacity is refused just when more than that is booked at some moment from now on.
 - Dough is held just when it has risen past its limit with no decision to bake it. Any lead can give a
   held batch any verdict.
