@@ -110,18 +110,22 @@ The history gets a line whose `event` is `trays_changed`, with `trays` and `prev
 batch already had that number.
 
 ## What's proved, and what isn't
+All of the proofs have these limits:
+- They assume that sign-in names the right person, and that the store makes one change at a time and
+  saves nothing of one that fails.
+- They count the trays that are booked. Dough that starts early or overruns isn't counted outside its
+  booking, so a station (a rack or a deck) can really have more trays on it than it holds.
+- They go by the machine's clock. Setting that back can release a held batch, or bring back a booking that
+  had passed before its station's capacity was lowered.
+
 ### Proved for every route
-These take the store's word that it makes changes one at a time and saves nothing of one that fails,
-and sign-in's word for who is asking. They go by the machine's clock, so setting that back can release
-a held batch, or bring back a booking that had passed before its station's capacity was lowered.
-- No change adds trays to a rack or a deck at a moment when they don't fit, or lowers a capacity below
+- No change books more trays on a station at a moment when they don't fit, or lowers a capacity below
   what's booked from then on.
 - A batch's rack booking is open until its proof ends, and its deck booking until its bake ends, unless
   it's canceled, discarded or sent to be reworked, which closes both. It never has a rack without a deck.
 - While a stage is under way, its booking is never put off into the future, or changed to one that's
   over. If it covered the present, it still does after any change that leaves the stage under way.
-  After an early start or an overrun, though, dough can be on a station at a time that it hasn't booked.
-- A new rise takes the limit that the batch's recipe has then. A batch keeps its recipe.
+- A rise takes the limit that the batch's recipe has when its start is recorded. A batch keeps its recipe.
 - A batch's trays only change before it's in the oven, and not while it's held. That change leaves its
   plan, its progress, its recorded times, its limit and its decision as they were.
 - A batch that went into the oven was within its limit by its recorded times, or a lead had already
@@ -137,22 +141,21 @@ a held batch, or bring back a booking that had passed before its station's capac
   its note, or the canceling. No line is ever changed, and no line, batch, recipe, rack or deck is ever
   removed.
 
-`State.rules` also checks each change before it's saved.
-
 ### Proved of the planner
-These are claims on the functions that the routes call, for the calls that don't panic. It's only
-tested that a route passes on what was sent, and shows what was saved.
+These are proved of the code that decides each request, unless it panics (stops on an internal error).
+It's only tested that a route passes on what was sent, and shows what was saved.
 - A batch is booked, or is rescheduled for its baker or a lead, just when the plan meets the rules in
-  NOTES.md and the time that it adds has room, within its station's capacity and quota. It then has
-  that plan, and no other batch has changed.
-- A plan that's found meets the rules under "Finding a plan", and would be accepted by hand in that same
-  change. It doesn't have dough reach the oven past its limit, unless a lead has decided to bake it.
-- A search finds nothing only when no such plan exists, and otherwise finds the first in that order. It's
+  NOTES.md, there's room for the time that it adds, and no station would have over 5,000 open bookings.
+  It then has that plan, and no other batch has changed.
+- A plan that's found meets the rules under "Finding a plan", and would be accepted by hand at that
+  moment. It doesn't have dough reach the oven past its limit, unless a lead has decided to bake it.
+- A search finds nothing only when no such plan exists, and otherwise finds the best one. It's
   refused just for a missing recipe or batch, someone else's batch, a status that rules it out, or a
-  `proof_minutes` outside the limits of dough that hasn't started. The search itself can only read.
+  `proof_minutes` outside the limits of dough that hasn't started.
 - A number of trays is accepted from a batch's baker or a lead just when the status allows it and, if it's
-  more than before, each open booking has room. The batch then has that number, and no other batch has
-  changed. The number that it already has changes nothing, and adds no line.
+  more than before, there's room for the whole of each open booking, even minutes that have passed. The
+  batch then has that number, and no other batch has changed. Sending the number that it already has
+  changes nothing, and adds no line.
 - A capacity is refused just when more than that is booked at some moment from now on.
 - Dough is held just when it has risen past its limit with no decision to bake it. Any lead can give a
   held batch any verdict.
@@ -162,12 +165,16 @@ tested that a route passes on what was sent, and shows what was saved.
   the current millisecond is saved as now.
 
 ### Only tested
-- Sign-in, the JSON, the lists, and which error a refusal has.
-- That a valid request doesn't panic, and that canceling, or going into the oven at a time before a
-  lead's approval, is accepted when it should be.
-- That a search gets its defaults for `from` and `prefer` and keeps to 14 days, that what it finds is then
-  booked unless it's a preview, and that it answers within a second with 20 stations and 5,000 open batches.
-- That callers who act at once are served one at a time, and that what was confirmed survives a crash.
+- Sign-in, the JSON, and which error a refusal has.
+- The `status` and `bake_by` that a batch shows, and the lists, including that of held batches.
+- That a valid request doesn't panic.
+- That canceling is accepted when it should be. The same goes for a `start_bake` whose time is before a
+  lead's decision to bake.
+- That a search gets its defaults for `from` and `prefer`, keeps to 14 days, and answers within a second
+  with 20 stations and 5,000 open batches.
+- That the plan that's found is then booked, and that a preview changes nothing.
+- That callers who act at once are served one at a time, that a retry with an `Idempotency-Key` isn't done
+  twice, and that what was confirmed survives a crash.
 
 The tests compare the planner and the search with slow models, break each rule on purpose, race callers
 against each other, and crash the server as it writes.
