@@ -53,3 +53,63 @@ Each of these was seen on the built server, and none goes against NOTES.md.
   1,000 more stations.
 - A second server on the same data (refused), data behind a link (read), and a data file replaced while
   in use (writes get 503, and nothing is lost).
+
+## 2027-01-06, a second review, at 3be7b37
+No new bug. This looked where the review above didn't. The code is the same, so that one's bug and
+questions are still open.
+
+As above, `left` holds 20 trays, `top` holds 12, and times are minutes from now. `rye` proofs for 30 to 90.
+
+### For the owner to decide
+None of these goes against a ticket or NOTES.md, and the likeliest come first. 13 and 15 were seen in a
+scene with a simulated clock, and the rest on the built server.
+
+8. **Should a search leave some slack before `bake_by`?** Ann's dough is `proofed`, with `bake_by` 2. A search
+   for the `latest` books her bake at 2. A second into that booking she sends `start_bake`, and gets
+   `overproofed`, even with `at` set to the booked start. So she needs a lead unless she records it early.
+9. **Should a search avoid a deck that's recorded as in use?** Ann booked 12 trays on `top` for 60 to 100,
+   and records `start_bake` now. Bob's search for his 12 proofed trays books `top` for 1 to 41. Ann then gets
+   `deck_full` when she brings her booking forward. Bob's `start_bake` gets 200, so 24 trays are `baking` on
+   a deck of 12, with no warning. README.md names this gap, but here the service picks the clash itself.
+10. **Should a search bring forward the rack booking of dough that started early?** Ann booked `left` for
+    120 to 180, and records `start_proof` at 0, so `bake_by` is 90. In an otherwise empty kitchen, her search
+    gets `no_room`. By hand, `left` 0 to 30 and `top` 30 to 70 is accepted. If she believes the search, her
+    dough overproofs beside an empty oven.
+11. **Should a search lengthen the rack booking to cover `proof_minutes`?** Ann's 12 trays began proofing at
+    0, with `left` booked until 30. She searches with `proof_minutes` 80, and gets a bake at 80 with the rack
+    still ending at 30. Bob then books 12 trays on `left` for 30 to 60. This is like 4, but takes one search.
+12. **What should a change of recipe do to batches that are already booked?** In each case, Ann has booked
+    `left` 0 to 60 and `top` 60 to 100.
+    - A lead cuts the limits to 20 and 40. The batch still shows as `planned`, with no warning. It only shows
+      that the bake is too late once she records `start_proof` at 0, which gives a `bake_by` of 40.
+    - A lead raises the maximum to 200, and only then does Ann record `start_proof` at -100. It's `proofing`,
+      though it was past its limit before the change. Had she recorded it first, it would be held.
+    - She records `start_proof` at 0, and a lead raises the limits to 100 and 200. A search with no
+      `proof_minutes` gets `no_room` in an otherwise empty kitchen, as the new minimum is past her `bake_by`.
+13. **Should a lead be able to get past a time that a fast clock recorded?** Ann records `end_proof` while
+    the machine's clock is 20 minutes fast, and the clock is then put right. Her dough is within its limit,
+    but `start_bake` gets `too_early`, naming a time 20 minutes off. A lead gets the same, and `not_held` for
+    a decision.
+14. **Should input that a route doesn't use be refused?** `POST /batches?preview=true` with a `find` really
+    books. A cancel with the body `{"note": "dropped", "preview": true}` cancels, and keeps no note.
+    `GET /batches?status=held` lists planned batches too. The other bodies that were tried refuse an unknown field.
+15. **Should README.md say that an `Idempotency-Key` lasts a day?** A search that was sent again under its
+    key got the first reply after 13 hours, but booked a second batch after 26. That's the library's default.
+
+### What was tried
+- About 37,000 random writes in 150 small kitchens, against a separate model of README.md and NOTES.md. The
+  two agreed on what was accepted, on each search's plan or error, and after every write on the batches'
+  statuses, plans, trays and `bake_by`, and on the held list and its order.
+- Data that the build at 75f3576 saved, with a batch in each status. It loads unchanged, keeps its idempotency
+  keys, and takes new trays. After that the old build refuses to start on it, and leaves it unharmed.
+- 40,000 batches, nearly all baked, and a history of 1,200 lines. After a kill, the server started in 0.3 s with
+  every list and history the same. Deciding about 400 held batches while paging through them skipped none.
+- A rack and a deck with 5,000 overlapping bookings in random order. More trays took 0.16 s. Of 40 such
+  changes at once, all got 200, the last after 5.6 s.
+- In a scene, a full disk (507, and the retry was done once), a failed sync and then a power cut (503, and
+  nothing confirmed was lost), and dough that passed its limit while the server was down (held).
+- One name with both roles: its baker's token can't repeat its lead's decision by key, or change Ann's batch.
+  A key that's used again on another batch gets `key_reused`.
+- Repeated JSON fields and query names, very long paths, wrong methods, a baker's name with accents and
+  spaces, and repeating an ended booking that has fractions of a second, after a restart.
+- README.md's example requests, as they're written.
