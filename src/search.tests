@@ -7,7 +7,7 @@ import ./scene { at, book, capacity, limits, outcome, person, plan, replan, rule
 
 with scenarios
 
-fn in_kitchen(scenario: fn()) {
+fn with_stations(stations: [(Text, Int)], scenario: fn()) {
   scenarios.run(main.main, settings: scene.tokens, () => {
     lea = person("lea")
     expect lea.put("/recipes/rye", limits(30, 90)).status() == 200
@@ -16,7 +16,9 @@ fn in_kitchen(scenario: fn()) {
   })
 }
 
-const stations: List<(Text, Int)> = [
+fn in_kitchen(scenario: fn()) { with_stations(usual_stations, scenario) }
+
+const usual_stations: List<(Text, Int)> = [
   ("/racks/left", 10),
   ("/racks/right", 20),
   ("/decks/top", 6),
@@ -373,5 +375,72 @@ test "when two batches search for the one deck as a third is booked by search, e
     }))
 
     expect starts.sorted() == [5, 6, 7].map(hour => at(clock(hour)))
+  })
+}
+
+// Each station has room for just one batch of 12 trays.
+fn in_small_kitchen(scenario: fn()) {
+  with_stations([("/racks/left", 20), ("/decks/top", 12)], scenario)
+}
+
+fn left_top(on_rack: (Int, Int), on_deck: (Int, Int)) -> Text {
+  plan(on_rack, on_deck, "left", "top")
+}
+
+// Ann books 12 trays, and records that they began to proof at this minute.
+fn proofing_batch(plan_json: Str, began: Int) -> Text {
+  id = book(person("ann"), 12, plan_json).text_at("id")
+  expect outcome(step(person("ann"), id, "start_proof", began)) == "200"
+  id
+}
+
+// A preview of the next four hours, for the recipe's minimum.
+fn look() -> Ask {
+  Ask { proof_minutes: none, from: none, until: at(240), preview: true }
+}
+
+fn expect_found(id: Str, ask: Ask, expected: Str) {
+  reply = find_again(person("ann"), id, ask)
+  expect outcome(reply) == "200"
+  expect reply.json_at("plan") == expected
+}
+
+test "a search brings forward the rack of dough that began to rise early" {
+  in_small_kitchen(() => {
+    id = proofing_batch(left_top((120, 180), (180, 220)), began: 0)
+    expect_found(id, Ask { ..look(), from: at(50) }, left_top((0, 30), (50, 90)))
+    expected = left_top((0, 60), (60, 100))
+    expect_found(id, Ask { ..look(), proof_minutes: 60, preview: false }, expected)
+    history = person("ann").get("/batches/{id}/history")
+    expect history.int_at("items.size") == 3 and history.text_at("items.2.event") == "rescheduled"
+    expect history.json_at("items.2.plan") == expected
+  })
+}
+
+test "dough that's ready before its booking begins gets this minute on its rack, if that's free" {
+  in_small_kitchen(() => {
+    id = proofing_batch(left_top((40, 100), (100, 140)), began: -40)
+    expect_found(id, Ask { ..look(), from: at(5) }, left_top((0, 1), (5, 45)))
+    expect outcome(book(person("bo"), 12, left_top((0, 30), (30, 40)))) == "201"
+    expect_found(id, Ask { ..look(), from: at(5) }, left_top((40, 41), (41, 81)))
+  })
+}
+
+test "a search lengthens a rack's booking until the dough is ready, so nobody takes its place" {
+  in_small_kitchen(() => {
+    id = proofing_batch(left_top((0, 60), (60, 100)), began: 0)
+    ask = Ask { ..look(), preview: false }
+    expect_found(id, ask, left_top((0, 30), (30, 70)))
+    expect_found(id, Ask { ..ask, proof_minutes: 80 }, left_top((0, 80), (80, 120)))
+    expect outcome(book(person("bo"), 12, left_top((30, 60), (60, 75)))) == "409 rack_full"
+  })
+}
+
+test "a rack's booking is only lengthened if there's room for all of the added time" {
+  in_small_kitchen(() => {
+    id = proofing_batch(left_top((0, 30), (30, 70)), began: 0)
+    expect outcome(book(person("bo"), 12, left_top((50, 80), (130, 140)))) == "201"
+    expect_found(id, Ask { ..look(), proof_minutes: 50 }, left_top((0, 50), (50, 90)))
+    expect_found(id, Ask { ..look(), proof_minutes: 51 }, left_top((0, 30), (51, 91)))
   })
 }
