@@ -94,6 +94,32 @@ spec fn may_bake_at(dough: Batch, rise: Rise, at: Moment) -> Bool {
     or dough.decision?.verdict == some(:bake)
 }
 
+// When the batch `id` is ready, in microseconds, if it's proofing.
+spec fn ready_micros(state: State, id: Str, wish: Wish) -> Int? {
+  dough = try state.batches.row(id)
+  :proofing(rise) = dough.progress else return none
+  rise.started.micros() + wish.proof_micros(try state.recipes.row(dough.recipe))
+}
+
+spec fn start_of_minute(at: Moment) -> Int { at.micros().floor_div(60_000_000) * 60_000_000 }
+
+// Whether a batch's rack has room for it between two times, apart from any that it has booked.
+spec fn may_stay(state: State, dough: Batch, from_micros: Int, until_micros: Int) -> Bool {
+  Booking { station, window } = dough.plan.rack
+  every at: Moment {
+    if from_micros <= at.micros() < until_micros and not (window.start <= at < window.end) {
+      state.booked(:rack, station, at) + dough.trays <= state.capacity(:rack, station)
+    }
+  }
+}
+
+// Whether nothing is in the way of a booking that reaches through this minute, and on to `ready`.
+spec fn has_room_to_rise(state: State, dough: Batch, now: Moment, ready: Int) -> Bool {
+  minute = start_of_minute(now)
+  from = min(minute, dough.plan.rack.window.end.micros())
+  may_stay(state, dough, from, max(ready, minute + 60_000_000))
+}
+
 // The best new plan for the batch `id`, or none if no plan fits.
 pub fn find_new_plan(state: State, tx: Tx, id: Str, wish: Wish) -> Plan? {
   claim succeeds
@@ -118,6 +144,24 @@ pub fn find_new_plan(state: State, tx: Tx, id: Str, wish: Wish) -> Plan? {
       and if was.rising() is none and state.recipes.row(was.recipe) is some(limits) {
         found.deck.window.start - found.rack.window.start <= 1m * limits.max_proof
       }
+  }
+
+  // If its rack has room, proofing dough has a place there from now until it's ready, and is only
+  // told that no plan fits when there's no deck for it.
+  claim if succeeds
+      and state.batches.row(id) is some(was)
+      and ready_micros(state, id, wish) is some(ready)
+      and has_room_to_rise(state, was, tx.now, ready) {
+    match result {
+      some(found) => found.rack.station == was.plan.rack.station
+        and found.rack.has_begun(tx.now)
+        and (ready - tx.now.micros() < 1_000 or ready <= found.rack.window.end.micros())
+      none => every deck: Booking {
+        if wish.suits_bake(deck.window, tx.now) and ready <= deck.window.start.micros() {
+          was.is_held(deck.window.start) or not state.has_room_for(id, was.trays, :deck, deck)
+        }
+      }
+    }
   }
 
   dough = batch_to_change(state, tx, id)
