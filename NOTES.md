@@ -26,6 +26,8 @@
 13. Changing my trays leaves my batch's plan, status, recorded times, `bake_by` and decision as they were,
     and changes no other batch.
 14. From its history I can tell every number of trays that my batch has had, and who changed it when.
+15. A plan that's found keeps my proofing dough's rack booked from now until it's ready, if that rack has
+    room for the added time. If it hasn't, I still get any plan that fits with the booking that I have.
 
 ## Other rules
 - A booking includes its start and not its end, so one may start as another ends. Dough that has
@@ -56,6 +58,8 @@
 - A search's `from` may be in the past, and its 14 days still count from then. A null in `find` gets 400.
 - A search for rising dough goes by the limit that its rise began with, but `proof_minutes` defaults to
   the recipe's minimum as it is now.
+- The time that a search adds to a proofing batch's rack booking needs room even where it has passed. That's
+  the start of the current minute, or all the time since a booking that's over ended.
 - A preview holds no room, and doesn't use up its `Idempotency-Key`.
 - Once a stage has ended, its booking can't change, so a new plan has to repeat it as it is.
 - Steps are recorded in order, once each, and can't be corrected. A step's time can't be in the future,

@@ -91,10 +91,18 @@ If none fits and no other refusal applies, the answer is 409 `no_room`.
 | The batch is | What a search does |
 |-|-|
 | New, `planned` or `reworking` | Finds both stages. A `proof_minutes` outside the recipe's limits gets `proof_too_short` or `would_overproof` |
-| `proofing` | Finds a bake that starts at least `proof_minutes` after the recorded start, and later than the rack booking starts. That booking is cut to end at the bake, if it would run past it |
+| `proofing` | Keeps the rack booked until the dough is ready, as below. Finds a bake that starts once it's ready, and later than the rack booking starts. That booking is cut to end at the bake, if it would run past it |
 | `proofed` | Finds a bake, and leaves the rack booking as it is. `proof_minutes` is unused |
 | `held` | Gets 409 `overproofed` |
 | `baking`, `baked`, `discarded` or `canceled` | Gets 409 `too_late` |
+
+Proofing dough is *ready* at its recorded start plus `proof_minutes`. It stays on the same rack:
+- A rack booking that hasn't begun is brought forward to the start of the current minute, whatever `from`
+  is. It ends when the dough is ready, or at the first whole minute later than now if that's later.
+- One that has begun, and ends before a ready time that's still to come, is lengthened to that time.
+- If the rack lacks room for any of the added time, the booking is neither brought forward nor lengthened.
+  The dough may then have no rack booked for part of its rise, or get `no_room` because its booking starts
+  too late. A search doesn't try another rack, so move it by hand.
 
 Rising dough's bake starts no later than `bake_by`, unless a lead has decided to bake it.
 
@@ -152,6 +160,8 @@ It's only tested that a route passes on what was sent, and shows what was saved.
 - A search finds nothing only when no such plan exists, and otherwise finds the best one. It's
   refused just for a missing recipe or batch, someone else's batch, a status that rules it out, or a
   `proof_minutes` outside the limits of dough that hasn't started.
+- If its rack has room for the added time, a plan that's found keeps proofing dough's rack booked from now
+  until it's ready, and the search only finds nothing when there's no deck for it in time.
 - A number of trays is accepted from a batch's baker or a lead just when the status allows it and, if it's
   more than before, there's room for the whole of each open booking, even minutes that have passed. The
   batch then has that number, and no other batch has changed. Sending the number that it already has

@@ -78,10 +78,15 @@ spec fn fits_batch(state: State, tx: Tx, id: Str, wish: Wish, plan: Plan) -> Boo
   (held, bake) = (dough.plan.rack, plan.deck.window.start)
   suits_status = match dough.progress {
     :planned | :reworking => wish.suits_proof(plan.rack.window, tx.now, recipe)
-    :proofing(rise) => may_bake_at(dough, rise, bake)
-      and bake.micros() - rise.started.micros() >= wish.proof_micros(recipe)
-      and (plan.rack.station, plan.rack.window.start) == (held.station, held.window.start)
-      and plan.rack.window.end == min(held.window.end, bake)
+    :proofing(rise) => {
+      ready = rise.started.micros() + wish.proof_micros(recipe)
+      (start, end) = rack_micros(state, dough, tx.now, ready)
+      may_bake_at(dough, rise, bake)
+        and bake.micros() >= ready
+        and (plan.rack.station, plan.rack.window.start.micros()) == (held.station, start)
+        and plan.rack.window.end.micros() == min(end, bake.micros())
+    }
+
     :proofed(rise, _) => may_bake_at(dough, rise, bake) and plan.rack == held
     :baking(_, _, _) | :baked(_, _, _, _) | :discarded | :canceled => false
   }
@@ -101,7 +106,11 @@ spec fn ready_micros(state: State, id: Str, wish: Wish) -> Int? {
   rise.started.micros() + wish.proof_micros(try state.recipes.row(dough.recipe))
 }
 
-spec fn start_of_minute(at: Moment) -> Int { at.micros().floor_div(60_000_000) * 60_000_000 }
+// The start of the current minute, and the first whole minute that's later than now, in
+// microseconds.
+spec fn this_minute(now: Moment) -> Int { now.micros().floor_div(60_000_000) * 60_000_000 }
+
+spec fn next_minute(now: Moment) -> Int { (now.micros() + 1_000).ceil_div(60_000_000) * 60_000_000 }
 
 // Whether a batch's rack has room for it between two times, apart from any that it has booked.
 spec fn may_stay(state: State, dough: Batch, from_micros: Int, until_micros: Int) -> Bool {
@@ -113,11 +122,26 @@ spec fn may_stay(state: State, dough: Batch, from_micros: Int, until_micros: Int
   }
 }
 
+// The start and end of proofing dough's rack booking once a search has brought it forward or
+// lengthened it, in the words of README.md.
+spec fn rack_micros(state: State, dough: Batch, now: Moment, ready: Int) -> (Int, Int) {
+  held = dough.plan.rack
+  as_it_is = (held.window.start.micros(), held.window.end.micros())
+  (start, end) = if not held.has_begun(now) {
+    (this_minute(now), max(ready, next_minute(now)))
+  } else if as_it_is.1 < ready and ready - now.micros() >= 1_000 {
+    (as_it_is.0, ready)
+  } else {
+    as_it_is
+  }
+
+  if may_stay(state, dough, start, end) { (start, end) } else { as_it_is }
+}
+
 // Whether nothing is in the way of a booking that reaches through this minute, and on to `ready`.
 spec fn has_room_to_rise(state: State, dough: Batch, now: Moment, ready: Int) -> Bool {
-  minute = start_of_minute(now)
-  from = min(minute, dough.plan.rack.window.end.micros())
-  may_stay(state, dough, from, max(ready, minute + 60_000_000))
+  from = min(this_minute(now), dough.plan.rack.window.end.micros())
+  may_stay(state, dough, from, max(ready, next_minute(now)))
 }
 
 // The best new plan for the batch `id`, or none if no plan fits.
@@ -172,11 +196,13 @@ pub fn find_new_plan(state: State, tx: Tx, id: Str, wish: Wish) -> Plan? {
   match dough.progress {
     :planned | :reworking => find_both(state, tx.now, id, recipe, dough.trays, wish)
     :proofing(rise) => {
-      // The rack's booking is cut to end by the bake, which has to leave some of it.
-      ready = max(rise.started + 1m * wish.minutes_on_rack(recipe), rack.window.start + 1us)
+      ready = rise.started + 1m * wish.minutes_on_rack(recipe)
+      Window { start, end } = time_on_rack(state, tx, dough, ready)
       decks = vacancies(state, id, dough.trays, :deck)
-      deck = try wish.find_bake(tx.now, ready, dough.held_after(), decks)
-      window = Window { start: rack.window.start, end: min(rack.window.end, deck.window.start) }
+
+      // The rack's booking is cut to end by the bake, which has to leave some of it.
+      deck = try wish.find_bake(tx.now, max(ready, start + 1us), dough.held_after(), decks)
+      window = Window { start, end: min(end, deck.window.start) }
       Plan { rack: Booking { ..rack, window }, deck }
     }
 
@@ -189,7 +215,25 @@ pub fn find_new_plan(state: State, tx: Tx, id: Str, wish: Wish) -> Plan? {
   }
 }
 
-// A search may keep or shorten an open booking, which relies on what was checked when it was made.
+// The time that proofing dough needs on its rack, or what it has if there isn't room for all of
+// that.
+fn time_on_rack(state: State, tx: Tx, dough: Batch, ready: Moment) -> Window {
+  claim (result.start.micros(), result.end.micros())
+    == rack_micros(state, dough, tx.now, ready.micros())
+
+  // A booking that's changed covers the present.
+  claim result == dough.plan.rack.window
+    or result.start.micros() - tx.now.micros() < 1_000 <= result.end.micros() - tx.now.micros()
+
+  Booking { station: name, window: held } = dough.plan.rack
+  capacity = state.capacities.get(station_key(:rack, name)) else panic("a rack is never removed")
+  crowding = state.crowding(:rack, name, capacity - dough.trays)
+  needed = dough.plan.rack.time_needed(tx.now, ready)
+  rack = Vacancy { name, capacity, crowding, held }
+  if rack.has_room(needed) { needed } else { held }
+}
+
+// A search may keep a booking on its station, which relies on what was checked when it was made.
 fn check_station(state: State, dough: Batch, kind: Kind) {
   booking = dough.booking(kind) else return
   if not state.capacities.has(station_key(kind, booking.station))

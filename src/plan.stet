@@ -69,6 +69,16 @@ pub fn Booking.check_under_way(self, held: Booking, kind: Kind, now: Moment) {
   }
 }
 
+// The time that dough needs on its rack, if it's proofing with this booking and is ready at
+// `ready`.
+pub fn Booking.time_needed(self, now: Moment, ready: Moment) -> Window {
+  if is_to_come(@window.start, now) {
+    return Window { start: now.round_down(1m), end: max(ready, (now + 1ms).round_up(1m)) }
+  }
+
+  if is_to_come(ready, now) { Window { ..@window, end: max(@window.end, ready) } } else { @window }
+}
+
 // `now` is rounded down to the millisecond, and a baker's clock may not be.
 fn is_to_come(at: Moment, now: Moment) -> Bool { at - now >= 1ms }
 

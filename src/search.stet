@@ -56,7 +56,7 @@ pub spec fn Vacancy.fits(self, window: Window) -> Bool {
   }
 }
 
-fn Vacancy.has_room(self, window: Window) -> Bool {
+pub fn Vacancy.has_room(self, window: Window) -> Bool {
   claim result == @fits(window)
 
   Window { start, end } = window

@@ -334,12 +334,15 @@ test "it's too late to search for a batch that was canceled or discarded" {
   })
 }
 
-test "dough that began to rise early isn't baked before its rack's booking starts" {
+test "dough that began early on a full rack isn't baked before its rack's booking starts" {
   in_kitchen(() => {
     ann = person("ann")
     id = book(ann, 6, hour_plan("left", 30, "top", 90)).text_at("id")
     expect outcome(step(ann, id, "start_proof", -10)) == "200"
-    moved = find_again(ann, id, Ask { ..soon(), proof_minutes: 1 })
+    ask = Ask { ..soon(), proof_minutes: 1 }
+    expect_found(id, Ask { ..ask, preview: true }, plan((0, 1), (5, 45), "left", "low"))
+    expect outcome(book(person("bo"), 6, plan((0, 30), (30, 40), "left", "wide"))) == "201"
+    moved = find_again(ann, id, ask)
     expect moved.json_at("plan") == plan((30, 31), (31, 71), "left", "low")
   })
 }
@@ -442,5 +445,31 @@ test "a rack's booking is only lengthened if there's room for all of the added t
     expect outcome(book(person("bo"), 12, left_top((50, 80), (130, 140)))) == "201"
     expect_found(id, Ask { ..look(), proof_minutes: 50 }, left_top((0, 50), (50, 90)))
     expect_found(id, Ask { ..look(), proof_minutes: 51 }, left_top((0, 30), (51, 91)))
+  })
+}
+
+test "a rack's booking that's over is lengthened only for dough that isn't ready, and past minutes count" {
+  in_small_kitchen(() => {
+    id = proofing_batch(left_top((0, 30), (30, 70)), began: 0)
+    in_the_way = book(person("bo"), 12, left_top((30, 60), (70, 71))).text_at("id")
+    move_clock(65m)
+    longer = Ask { ..look(), proof_minutes: 80, preview: false }
+    expect_found(id, longer, left_top((0, 30), (80, 120)))
+    expect outcome(scene.call_off(person("bo"), in_the_way)) == "200"
+    expect_found(id, Ask { ..longer, proof_minutes: 65 }, left_top((0, 30), (66, 106)))
+    expect_found(id, longer, left_top((0, 80), (80, 120)))
+  })
+}
+
+test "when a search lengthens a rack's booking as another baker books that time, only one gets it" {
+  in_small_kitchen(() => {
+    id = proofing_batch(left_top((0, 30), (30, 40)), began: 0)
+    longer = Ask { ..look(), proof_minutes: 80, preview: false }
+    answers = simulate(only: [], () => tasks.map_index(2, i => match i {
+      0 => find_again(person("ann"), id, longer).text_at("plan.proof.end")
+      else => outcome(book(person("bo"), 12, left_top((30, 60), (60, 75))))
+    }))
+
+    expect answers == [at(80), "409 rack_full"] or answers == [at(30), "201"]
   })
 }

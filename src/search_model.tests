@@ -44,6 +44,31 @@ fn status_of(state: State, id: Str, now: Moment) -> Text {
   views.show_batch(id, state.batches.get(id) else return "new", now).status
 }
 
+// A proofing batch's rack booking, brought forward or lengthened if there's room.
+fn stay_on_rack(state: State, dough: Batch, now: Moment, ready: Moment) -> Window {
+  Booking { station, window: held } = dough.plan.rack
+  var start = held.start, end = held.end
+  if start > now {
+    start = now.round_down(1m)
+    end = max(ready, (now + 1us).round_up(1m))
+  } else if end < ready and now < ready {
+    end = ready
+  }
+
+  // Every time in this test is a multiple of 20 seconds.
+  var at = start
+  while at < end {
+    if at < held.start or at >= held.end {
+      others = state.peak(:rack, station, at, at + 1us).trays
+      if others + dough.trays > size(state, :rack, dough.plan) { return held }
+    }
+
+    at += 20s
+  }
+
+  Window { start, end }
+}
+
 type Answer = found(Plan) | refused(Text)
 
 fn slow_search(state: State, tx: Tx, request: Request) -> Answer {
@@ -58,15 +83,17 @@ fn slow_search(state: State, tx: Tx, request: Request) -> Answer {
   if state.batches.get(request.id) is some(dough) and status is "proofing" | "proofed" {
     shown = views.show_batch(request.id, dough, tx.now)
     for deck in bakes {
-      (start, held) = (deck.window.start, dough.plan.rack.window)
+      start = deck.window.start
       if shown.bake_by is some(limit) and start > limit and shown.decision?.verdict != some(:bake) {
         continue
       }
 
       var rack = dough.plan.rack
       if status == "proofing" and shown.recorded.start_proof is some(began) {
-        if start - began < 1m * proof_minutes or start <= held.start { continue }
-        if held.end > start { rack.window = Window { start: held.start, end: start } }
+        ready = began + 1m * proof_minutes
+        stay = stay_on_rack(state, dough, tx.now, ready)
+        if start < ready or start <= stay.start { continue }
+        rack.window = if stay.end > start { Window { start: stay.start, end: start } } else { stay }
       }
 
       plans.push(Plan { rack, deck })
@@ -186,6 +213,12 @@ test "a search finds the first plan in order that would be accepted by hand" {
               seen.add("bench")
             }
 
+            if status == "proofing" and state.batches.get(id)?.plan.rack.window is some(held) {
+              if plan.rack.window.start > now { seen.add("left_for_later") }
+              if plan.rack.window.start < held.start { seen.add("brought_forward") }
+              if held.start <= now and plan.rack.window.end > held.end { seen.add("lengthened") }
+            }
+
             send_by_hand(edit next, tx, request, plan)
           }
         }
@@ -197,7 +230,8 @@ test "a search finds the first plan in order that would be accepted by hand" {
 
   // The runs reached each kind of answer.
   expect seen.keys().sorted().join(" ")
-    == "bench new:found new:no_room overproofed planned:found planned:no_room proof_too_short "
+    == "bench brought_forward left_for_later lengthened "
+      + "new:found new:no_room overproofed planned:found planned:no_room proof_too_short "
       + "proofed:found proofed:no_room proofing:found proofing:no_room reworking:found "
       + "reworking:no_room too_late would_overproof"
 }
