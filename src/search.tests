@@ -412,6 +412,7 @@ test "a search brings forward the rack of dough that began to rise early" {
   in_small_kitchen(() => {
     id = proofing_batch(left_top((120, 180), (180, 220)), began: 0)
     expect_found(id, Ask { ..look(), from: at(50) }, left_top((0, 30), (50, 90)))
+    expect_found(id, Ask { ..look(), prefer: "latest" }, left_top((0, 30), (85, 125)))
     expected = left_top((0, 60), (60, 100))
     expect_found(id, Ask { ..look(), proof_minutes: 60, preview: false }, expected)
     history = person("ann").get("/batches/{id}/history")
@@ -471,5 +472,36 @@ test "when a search lengthens a rack's booking as another baker books that time,
     }))
 
     expect answers == [at(80), "409 rack_full"] or answers == [at(30), "201"]
+  })
+}
+
+test "the latest bake leaves rising dough five minutes, or else it's the earliest" {
+  in_small_kitchen(() => {
+    (ann, id) = (person("ann"), proofing_batch(left_top((0, 60), (60, 100)), began: -50))
+    latest = Ask { ..look(), prefer: "latest" }
+    expect_found(id, latest, left_top((0, 35), (35, 75)))
+    expect_found(id, Ask { ..latest, from: at(37) }, left_top((0, 37), (37, 77)))
+    expect_found(id, Ask { ..latest, from: at(40) }, left_top((0, 40), (40, 80)))
+    expect outcome(find_again(ann, id, Ask { ..latest, from: at(41) })) == "409 no_room"
+    expect outcome(step(ann, id, "end_proof")) == "200"
+    expect_found(id, latest, left_top((0, 60), (35, 75)))
+  })
+}
+
+test "the latest bake can still be started a few minutes into its booking" {
+  in_small_kitchen(() => {
+    (ann, id) = (person("ann"), proofing_batch(left_top((0, 60), (60, 100)), began: -50))
+    expect outcome(step(ann, id, "end_proof")) == "200"
+    booked = find_again(ann, id, Ask { ..look(), prefer: "latest", preview: false })
+    move_clock(json.decode<Moment>(booked.json_at("plan.bake.start")) + 4m - Clock.now())
+    expect outcome(step(ann, id, "start_bake")) == "200"
+  })
+}
+
+test "the latest bake of dough that a lead has decided to bake is as late as was asked" {
+  in_small_kitchen(() => {
+    id = proofing_batch(left_top((0, 60), (60, 100)), began: -100)
+    expect outcome(rule_on(person("lea"), id, "bake")) == "200"
+    expect_found(id, Ask { ..look(), prefer: "latest" }, left_top((0, 60), (200, 240)))
   })
 }
