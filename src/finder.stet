@@ -170,6 +170,16 @@ pub fn find_new_plan(state: State, tx: Tx, id: Str, wish: Wish) -> Plan? {
       }
   }
 
+  // A baker can be five minutes late to the oven without rising dough being held, if any plan that
+  // fits would let them.
+  claim every other: Plan {
+    if state.batches.row(id) is some(was)
+        and fits_batch(state, tx, id, wish, other)
+        and not was.is_held(other.deck.window.start + 5m) {
+      succeeds and result is some(found) and not was.is_held(found.deck.window.start + 5m)
+    }
+  }
+
   // If its rack has room, proofing dough has a place there from now until it's ready, and is only
   // told that no plan fits when there's no deck for it.
   claim if succeeds
