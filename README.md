@@ -81,7 +81,7 @@ Send `find` in place of a plan, and the best plan that fits is booked as if you 
 Each start that's chosen is a whole minute, and later than now. All the trays go on one rack and one
 deck, where the batch's own bookings don't count against it. Dough may wait on the bench, within the
 recipe's maximum. Of the plans that fit, you get the one with:
-1. the earliest bake, or the latest if that's preferred;
+1. the earliest bake, or the latest if that's preferred (with time to spare for rising dough, as below);
 2. then the shortest wait on the bench;
 3. then the deck and the rack of smallest capacity;
 4. then those that come first by name, in byte order.
@@ -104,7 +104,10 @@ Proofing dough is *ready* at its recorded start plus `proof_minutes`. It stays o
   The dough may then have no rack booked for part of its rise, or get `no_room` because its booking starts
   too late. A search doesn't try another rack, so move it by hand.
 
-Rising dough's bake starts no later than `bake_by`, unless a lead has decided to bake it.
+Rising dough's bake starts no later than `bake_by`, unless a lead has decided to bake it. To leave
+time to start it, `latest` takes the latest bake that starts at least five minutes before `bake_by`. If none
+fits, it answers as `earliest` would, which may be as late as `bake_by` itself. Those five minutes don't apply
+to dough that a lead has decided to bake, or that hasn't started.
 
 ## Changing the trays
     api $BAKER PUT /batches/$ID/trays '{"trays": 5}'
@@ -162,6 +165,8 @@ It's only tested that a route passes on what was sent, and shows what was saved.
   `proof_minutes` outside the limits of dough that hasn't started.
 - If its rack has room for the added time, a plan that's found keeps proofing dough's rack booked from now
   until it's ready, and the search only finds nothing when there's no deck for it in time.
+- A bake that's found for rising dough starts at least five minutes before the dough would be held, if any
+  that fits does.
 - A number of trays is accepted from a batch's baker or a lead just when the status allows it and, if it's
   more than before, there's room for the whole of each open booking, even minutes that have passed. The
   batch then has that number, and no other batch has changed. Sending the number that it already has

@@ -3,9 +3,9 @@
 part of planner
 
 // The order of plans, in the words of README.md: whether `found` comes before `other`, or ties.
-spec fn is_no_worse(state: State, wish: Wish, found: Plan, other: Plan) -> Bool {
+spec fn is_no_worse(state: State, wish: Wish, deadline: Moment?, found: Plan, other: Plan) -> Bool {
   if found.deck.window.start != other.deck.window.start {
-    return wish.prefers(found.deck.window, other.deck.window)
+    return wish.prefers(found.deck.window, other.deck.window, deadline)
   }
 
   if found.rack.window.end != other.rack.window.end {
@@ -59,7 +59,7 @@ pub fn find_first_plan(
 
   claim every other: Plan {
     if fits_new_batch(state, tx, id, recipe, trays, wish, other) {
-      succeeds and result is some(found) and is_no_worse(state, wish, found, other)
+      succeeds and result is some(found) and is_no_worse(state, wish, deadline: none, found, other)
     }
   }
 
@@ -158,7 +158,9 @@ pub fn find_new_plan(state: State, tx: Tx, id: Str, wish: Wish) -> Plan? {
   claim if succeeds and result is some(found) { fits_batch(state, tx, id, wish, found) }
   claim every other: Plan {
     if fits_batch(state, tx, id, wish, other) {
-      succeeds and result is some(found) and is_no_worse(state, wish, found, other)
+      succeeds
+        and result is some(found)
+        and is_no_worse(state, wish, state.batches.row(id)?.held_after(), found, other)
     }
   }
 

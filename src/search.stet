@@ -40,8 +40,18 @@ pub spec fn Wish.suits_bake(self, window: Window, now: Moment) -> Bool {
     and window.end <= @until
 }
 
-pub spec fn Wish.prefers(self, bake: Window, other: Window) -> Bool {
-  if @prefer is :earliest { bake.start < other.start } else { bake.start > other.start }
+// `deadline` is when rising dough would be held, if it would.
+pub spec fn Wish.prefers(self, bake: Window, other: Window, deadline: Moment?) -> Bool {
+  match (@prefer, has_time_to_spare(bake, deadline), has_time_to_spare(other, deadline)) {
+    (:latest, true, true) => bake.start > other.start
+    (:latest, true, false) => true
+    (:latest, false, true) => false
+    else => bake.start < other.start
+  }
+}
+
+spec fn has_time_to_spare(bake: Window, deadline: Moment?) -> Bool {
+  if deadline is some(bake_by) { bake_by.micros() - bake.start.micros() >= 5 * 60_000_000 }
 }
 
 // The room that one station has for one batch, which may already have `held` some time on it.
@@ -150,7 +160,7 @@ pub fn Wish.find_both(
   claim every on_rack: Window, on_deck: Window {
     if @allows_both(now, recipe, racks, decks, on_rack, on_deck) {
       result is some(found)
-        and (@prefers(found.deck.window, on_deck)
+        and (@prefers(found.deck.window, on_deck, deadline: none)
           or (found.deck.window == on_deck and on_rack.end <= found.rack.window.end))
     }
   }
@@ -217,6 +227,9 @@ pub spec fn Wish.allows_bake(
     and any_fits(decks, on_deck)
 }
 
+// The latest bake starts this long before its deadline, so that a baker has time to start it.
+const time_to_spare = 5m
+
 // The best bake that starts no sooner than `ready`, and no later than `deadline` if there is one.
 pub fn Wish.find_bake(
   self,
@@ -231,7 +244,8 @@ pub fn Wish.find_bake(
 
   claim every on_deck: Window {
     if @allows_bake(now, ready, deadline, decks, on_deck) {
-      result is some(found) and (@prefers(found.window, on_deck) or found.window == on_deck)
+      result is some(found)
+        and (@prefers(found.window, on_deck, deadline) or found.window == on_deck)
     }
   }
 
@@ -240,7 +254,9 @@ pub fn Wish.find_bake(
   var best: Window? = none
   for minute in first..last + 1 {
     invariant if best is some(found) {
-      @prefer is :latest and @allows_bake(now, ready, deadline, decks, found)
+      @prefer is :latest
+        and @allows_bake(now, ready, deadline, decks, found)
+        and has_time_to_spare(found, deadline)
     }
 
     invariant every on_deck: Window {
@@ -252,8 +268,10 @@ pub fn Wish.find_bake(
 
     bake = window_at(minute, @bake_minutes)
     if any_has_room(decks, bake) {
-      best = bake
-      if @prefer is :earliest { break }
+      // A bake that's too close to the deadline is only taken if it's the first that fits.
+      is_too_close = deadline is some(bake_by) and bake_by - bake.start < time_to_spare
+      if best is none or not is_too_close { best = bake }
+      if @prefer is :earliest or is_too_close { break }
     }
   }
 

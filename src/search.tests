@@ -283,14 +283,14 @@ test "rising dough gets a bake within its limit, and its rack is cut to end ther
   in_kitchen(() => {
     (ann, id) = (person("ann"), begun_batch([-50]))
     latest = Ask { ..soon(), prefer: "latest", preview: true }
-    expect_preview(find_again(ann, id, latest), plan((0, 40), (40, 80), "left", "low"))
+    expect_preview(find_again(ann, id, latest), plan((0, 35), (35, 75), "left", "low"))
     expect outcome(find_again(ann, id, Ask { ..latest, from: at(41) })) == "409 no_room"
     moved = find_again(ann, id, Ask { ..soon(), prefer: "earliest" })
     expect moved.json_at("plan") == plan((0, 10), (10, 50), "left", "low")
 
-    // Its limit is the one that it began with, and a booking that ends in time isn't lengthened.
+    // Its limit is the one that it began with, and its rack isn't kept past when it's ready.
     expect outcome(person("lea").put("/recipes/rye", limits(70, 600))) == "200"
-    expect_preview(find_again(ann, id, latest), plan((0, 10), (40, 80), "left", "low"))
+    expect_preview(find_again(ann, id, latest), plan((0, 10), (35, 75), "left", "low"))
   })
 }
 

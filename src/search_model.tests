@@ -79,15 +79,13 @@ fn slow_search(state: State, tx: Tx, request: Request) -> Answer {
   proof_minutes = wish.proof_minutes else if recipe.min_proof == 0 { 1 } else { recipe.min_proof }
   bakes = bookings(tx.now, wish, wish.bake_minutes)
 
-  var plans = List<Plan>()
+  var plans = List<Plan>(), bake_by: Moment? = none
   if state.batches.get(request.id) is some(dough) and status is "proofing" | "proofed" {
     shown = views.show_batch(request.id, dough, tx.now)
+    if shown.decision?.verdict != some(:bake) { bake_by = shown.bake_by }
     for deck in bakes {
       start = deck.window.start
-      if shown.bake_by is some(limit) and start > limit and shown.decision?.verdict != some(:bake) {
-        continue
-      }
-
+      if bake_by is some(limit) and start > limit { continue }
       var rack = dough.plan.rack
       if status == "proofing" and shown.recorded.start_proof is some(began) {
         ready = began + 1m * proof_minutes
@@ -112,9 +110,17 @@ fn slow_search(state: State, tx: Tx, request: Request) -> Answer {
   plans.sort_by(plan => plan.deck.window.start - plan.rack.window.end)
   plans.sort_by(plan => plan.deck.window.start.ms() * if wish.prefer is :latest { -1 } else { 1 })
   for plan in plans {
+    if wish.prefer is :latest and bake_by is some(limit) and plan.deck.window.start + 5m > limit {
+      continue
+    }
+
     var trial = copy state
     send_by_hand(edit trial, tx, request, plan) catch _ { continue }
     return :found(plan)
+  }
+
+  if wish.prefer is :latest and bake_by is not none {
+    return slow_search(state, tx, Request { ..request, wish: Wish { ..wish, prefer: :earliest } })
   }
 
   :refused("no_room")
@@ -184,9 +190,11 @@ fn act(edit state: State, edit rng: random.Rng, tx: Tx, request: Request) {
 test "a search finds the first plan in order that would be accepted by hand" {
   set_time_limit(5m)
   var seen = Set<Text>()
-  for seed in 0..80 {
+  for seed in 0..120 {
     var rng = random.new(u64(seed)), state = State {}, now = Moment.epoch() - 10m
-    state.recipes.put("rye", Recipe { min_proof: 1, max_proof: 5 })
+
+    // Only the longer limit lets a bake have five minutes to spare.
+    state.recipes.put("rye", Recipe { min_proof: 1, max_proof: if seed < 80 { 5 } else { 9 } })
     for kind in Kind.all {
       for name in names {
         state.capacities.put(station_key(kind, name), 2 + rng.below(3))
@@ -219,6 +227,13 @@ test "a search finds the first plan in order that would be accepted by hand" {
               if held.start <= now and plan.rack.window.end > held.end { seen.add("lengthened") }
             }
 
+            if request.wish.prefer is :latest
+                and state.batches.get(id)?.held_after() is some(limit) {
+              seen.add(
+                if plan.deck.window.start + 5m > limit { "latest:close" } else { "latest:spare" }
+              )
+            }
+
             send_by_hand(edit next, tx, request, plan)
           }
         }
@@ -230,7 +245,7 @@ test "a search finds the first plan in order that would be accepted by hand" {
 
   // The runs reached each kind of answer.
   expect seen.keys().sorted().join(" ")
-    == "bench brought_forward left_for_later lengthened "
+    == "bench brought_forward latest:close latest:spare left_for_later lengthened "
       + "new:found new:no_room overproofed planned:found planned:no_room proof_too_short "
       + "proofed:found proofed:no_room proofing:found proofing:no_room reworking:found "
       + "reworking:no_room too_late would_overproof"
