@@ -1,7 +1,7 @@
 // Scenes in which a request has input that its route doesn't use.
-import server/scenarios
+import server/scenarios { TestClient, anonymous }
 import ./main
-import ./scene { at, book, outcome, person, plan }
+import ./scene { at, book, capacity, limits, outcome, person, plan, step }
 
 with scenarios
 
@@ -29,7 +29,7 @@ test "a preview, a time or a filter that a route doesn't have is refused, and no
       ann.get("/batches/held?baker=ann"),
       ann.get("/racks/r1?limit=1"),
     ] {
-      expect outcome(reply) == "400 bad_request"
+      expect outcome(reply) == "400 unknown_name"
     }
 
     batches = ann.get("/batches")
@@ -39,5 +39,97 @@ test "a preview, a time or a filter that a route doesn't have is refused, and no
     expect outcome(ann.get("/batches?baker=ann&limit=1&from=")) == "200"
     expect outcome(ann.get("/healthz?x=1")) == "200"
     expect outcome(ann.post("/batches/{id}/cancel", "\{}")) == "200"
+  })
+}
+
+// A request that a lead could make, and the query names that README.md gives its route.
+data Sample { method: Text, route: Text, body: Text = "", names: List<Text> = [] }
+
+fn samples() -> List<Sample> {
+  paged: List<Text> = ["from", "limit"]
+  by_hand = plan((0, 60), (60, 100), "r2", "d2")
+  [
+    Sample { method: "GET", route: "/recipes", names: paged },
+    Sample { method: "GET", route: "/racks", names: paged },
+    Sample { method: "GET", route: "/decks", names: paged },
+    Sample { method: "GET", route: "/racks/:name" },
+    Sample { method: "GET", route: "/decks/:name" },
+    Sample { method: "GET", route: "/batches", names: ["baker", "from", "limit"] },
+    Sample { method: "GET", route: "/batches/held", names: paged },
+    Sample { method: "GET", route: "/batches/:id" },
+    Sample { method: "GET", route: "/batches/:id/history", names: paged },
+    Sample { method: "PUT", route: "/recipes/:name", body: limits(1, 2) },
+    Sample { method: "PUT", route: "/racks/:name", body: capacity(50) },
+    Sample { method: "PUT", route: "/decks/:name", body: capacity(50) },
+    Sample { method: "POST", route: "/batches", body: new_batch("\"plan\":{by_hand}") },
+    Sample { method: "POST", route: "/batches", body: new_batch(find()) },
+    Sample { method: "PUT", route: "/batches/:id/plan", body: by_hand },
+    Sample { method: "PUT", route: "/batches/:id/plan", body: "\{{find()}}" },
+    Sample { method: "PUT", route: "/batches/:id/trays", body: `{"trays":2}` },
+    Sample { method: "POST", route: "/batches/:id/steps", body: `{"step":"start_proof"}` },
+    Sample { method: "POST", route: "/batches/:id/cancel", body: `{}` },
+    Sample { method: "POST", route: "/batches/:id/decisions", body: `{"verdict":"bake"}` },
+  ]
+}
+
+fn everything(id: Str) -> List<Text> {
+  paths: List<Text> = ["/recipes", "/racks", "/decks", "/batches", "/batches/{id}/history"]
+  paths.map(path => copy person("bo").get(path).body)
+}
+
+// Runs a scene that's given a sample's path, and that has to change nothing.
+fn expect_no_change(sample: Sample, scenario: fn(Str)) {
+  with_batch(id => {
+    if sample.route.ends_with("decisions") { _ = step(person("ann"), id, "start_proof", -100) }
+    station = if sample.route.starts_with("/decks") { "d1" } else { "r1" }
+    path = sample.route.replace(":id", id).replace(":name", station)
+    before = everything(id)
+    scenario(path)
+    expect everything(id) == before
+
+    // Nothing else was wrong with the request.
+    expect person("lea").call(sample.method, path, sample.body).status() < 300
+  })
+}
+
+test "each route has a sample, so a new one has to pass the tests below" {
+  with_batch(_ => {
+    served = scenarios.served_routes().filter(((_, route)) => route != "/healthz")
+    expect Set.of(served) == Set.of(samples().map(sample => (sample.method, sample.route)))
+  })
+}
+
+test "every route reads a query name or else refuses it by name, once it knows the caller" {
+  all = samples()
+  sample = all[each(0..all.size)]
+  expect_no_change(sample, path => {
+    for name in ["from", "limit", "baker", "preview", "at", "id", "name", "Limit", "limits"] {
+      target = "{path}?{name}={if name == "from" { "" } else { "1" }}"
+      expect anonymous().call(sample.method, target, sample.body).status() == 401
+      reply = person("lea").call(sample.method, target, sample.body)
+      if sample.names.has(name) {
+        expect outcome(reply) == "200"
+
+        // A name that's sent twice is only refused if it's really read.
+        expect person("lea").get("{target}&{name}=2").status() == 400
+        expect person("lea").get("{target}&other=2").text_at("message").contains("other")
+      } else {
+        expect outcome(reply) == "400 unknown_name"
+        expect reply.text_at("message").contains("\"{name}\"")
+      }
+    }
+  })
+}
+
+test "every write refuses a field that it doesn't use, in any object of its body" {
+  writes = samples().filter(sample => sample.method != "GET")
+  sample = writes[each(0..writes.size)]
+  expect_no_change(sample, path => {
+    for index, byte in sample.body.bytes {
+      if byte != '}' { continue }
+      (head, tail) = (sample.body[..index], sample.body[index..])
+      body = "{head}{if head.ends_with("\{") { "" } else { "," }}\"dry_run\":true{tail}"
+      expect outcome(person("lea").call(sample.method, path, body)) == "400 unknown_name"
+    }
   })
 }
