@@ -28,6 +28,7 @@
 14. From its history I can tell every number of trays that my batch has had, and who changed it when.
 15. A plan that's found keeps my proofing dough's rack booked from now until it's ready, if that rack has
     room for the added time. If it hasn't, I still get any plan that fits with the booking that I have.
+16. A request with input that its route doesn't use changes nothing.
 
 ## Other rules
 - A booking includes its start and not its end, so one may start as another ends. Dough that has

@@ -56,6 +56,10 @@ A list has `items` and `next`, which you pass as `?from=` for the next page, and
 to 200. A refusal has an `error`, such as `deck_full`, and a `message`. To retry a write safely, send
 it with an `Idempotency-Key` header.
 
+A query name or a body's field that the route doesn't use gets 400 `unknown_name`, with a message that names
+it. Lists that come in pages use `from` and `limit`, and `GET /batches` also uses `baker`. No other route
+uses any query name, though `/healthz` ignores them. A cancel takes no body or `{}`, and any other gets 400.
+
 ## Finding a plan
 Send `find` in place of a plan, and the best plan that fits is booked as if you had sent it by hand.
 
@@ -182,7 +186,7 @@ It's only tested that a route passes on what was sent, and shows what was saved.
 ### Only tested
 - Sign-in, the JSON, and which error a refusal has.
 - The `status` and `bake_by` that a batch shows, and the lists, including that of held batches.
-- That a valid request doesn't panic.
+- That a valid request doesn't panic, and that one with input that its route doesn't use changes nothing.
 - That canceling is accepted when it should be. The same goes for a `start_bake` whose time is before a
   lead's decision to bake.
 - That a search gets its defaults for `from` and `prefer`, keeps to 14 days, and answers within a second

@@ -172,7 +172,17 @@ fn set_trays(caller: SignedIn<Text>, request: Request, id: Str, new: NewTrays) -
   })
 }
 
-fn cancel(caller: SignedIn<Text>, request: Request, id: Str) -> Response {
+data NoFields is Json {}
+
+// A cancel takes no body, or `{}`.
+fn cancel(
+  caller: SignedIn<Text>,
+  request: Request,
+  id: Str,
+  body: http.Body,
+  fields: http.Later<NoFields>,
+) -> Response {
+  if not body.bytes.is_empty() { _ = fields.read() }
   database.write(request, caller, (state, tx) => {
     planner.cancel(edit state, tx, id)
     http.json_of(200, view(state, id, tx.now))

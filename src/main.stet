@@ -8,6 +8,7 @@ import server/http
 import server/saved_state
 import ./access
 import ./batch_routes
+import ./queries
 import ./recipe_routes
 import ./state { database }
 import ./station_routes
@@ -42,6 +43,7 @@ fn main() {
         http.coded_errors,
         add_routes,
         store: database.upkeep(),
+        order: queries.KnownNamesOnly {},
       )
     })
   }

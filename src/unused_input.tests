@@ -115,7 +115,7 @@ test "every route reads a query name or else refuses it by name, once it knows t
         expect person("lea").get("{target}&other=2").text_at("message").contains("other")
       } else {
         expect outcome(reply) == "400 unknown_name"
-        expect reply.text_at("message").contains("\"{name}\"")
+        expect reply.text_at("message") == "{name}: isn't a query name that this route uses"
       }
     }
   })
@@ -131,5 +131,31 @@ test "every write refuses a field that it doesn't use, in any object of its body
       body = "{head}{if head.ends_with("\{") { "" } else { "," }}\"dry_run\":true{tail}"
       expect outcome(person("lea").call(sample.method, path, body)) == "400 unknown_name"
     }
+  })
+}
+
+test "a cancel takes no body or an empty object, and no other" {
+  with_batch(id => {
+    for body in ["null", "[]", `""`, "0", " ", `{}{}`, `{"note":null}`, "preview=true"] {
+      expect person("ann").post("/batches/{id}/cancel", body).status() == 400
+      expect anonymous().post("/batches/{id}/cancel", body).status() == 401
+    }
+
+    expect outcome(person("ann").post("/batches/{id}/cancel", each("", `{}`, "\{ }\n"))) == "200"
+  })
+}
+
+test "a query name counts however it's written" {
+  with_batch(_ => {
+    ann = person("ann")
+    for query in ["preview", "preview=", "&preview=1", "%70review=1", "=1", "?", "%FF=1", "%=1"] {
+      expect ann.post("/batches?{query}", new_batch(find())).status() == 400
+    }
+
+    expect outcome(ann.post("/batches?", new_batch(find()))) == "201"
+    expect ann.get("/batches?&").int_at("items.size") == 2
+    expect ann.get("/batches?%6Cimit=1").int_at("items.size") == 1
+    expect ann.call("HEAD", "/batches?limit=1", "").status() == 200
+    expect ann.call("HEAD", "/batches?status=held", "").status() == 400
   })
 }
