@@ -1,6 +1,6 @@
 // Scenes about booking a batch, and what happens to it afterward.
 import tasks
-import server/scenarios { move_clock, power_loss, start }
+import server/scenarios { move_clock, power_loss, start, wait }
 import ./main
 import ./scene {
   at, book, capacity, outcome, limits, person, plan, replan, step, call_off, rule_on,
@@ -449,6 +449,42 @@ test "setting the clock back releases held dough, unless it left its rack after 
     move_clock(-20m)
     expect step(ann, benched, "start_bake").text_at("status") == "baking"
     expect outcome(step(ann, late, "start_bake")) == "409 too_early"
+  })
+}
+
+// Ann's proofed rye is ten seconds past its limit when a lead saves something, and the clock is
+// then set back.
+fn released_rye(set_back: Duration) -> Text {
+  id = start_rye()
+  expect outcome(step(person("ann"), id, "end_proof")) == "200"
+  wait(90m + 10s)
+  expect outcome(person("lea").put("/racks/r2", capacity(9))) == "200"
+  move_clock(-set_back)
+  expect person("ann").get("/batches/{id}").text_at("status") == "proofed"
+  id
+}
+
+test "just after the clock is set back a little, dough is still refused, and a lead can decide" {
+  in_kitchen(() => {
+    id = released_rye(40s)
+    expect outcome(step(person("ann"), id, "start_bake")) == "409 overproofed"
+    expect outcome(rule_on(person("lea"), id, "bake")) == "200"
+    expect step(person("ann"), id, "start_bake").text_at("status") == "baking"
+  })
+}
+
+test "just after the clock is set back by over a minute, dough that's released can be baked" {
+  in_kitchen(() => {
+    id = released_rye(each(61s, 20m))
+    expect step(person("ann"), id, "start_bake").text_at("status") == "baking"
+  })
+}
+
+test "released dough can be baked a minute after the clock is set back, in a quiet kitchen too" {
+  in_kitchen(() => {
+    id = released_rye(90s)
+    wait(61s)
+    expect outcome(step(person("ann"), id, "start_bake")) == "200"
   })
 }
 
