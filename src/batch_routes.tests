@@ -488,6 +488,22 @@ test "released dough can be baked a minute after the clock is set back, in a qui
   })
 }
 
+test "however far the clock is set back, a write goes by the new time once a minute has passed" {
+  in_kitchen(() => {
+    // Just after it opens, the store would notice the step by itself.
+    wait(30m)
+    expect outcome(person("lea").put("/racks/r2", capacity(9))) == "200"
+    set_back = each(1s, 40s, 60s, 62s, 90s, 2m, 5m, 20m)
+    move_clock(-set_back)
+    wait(max(1m, set_back - each(1s, 30s, 59s, 2m)))
+
+    sent = Clock.now().round_down(1ms)
+    id = book(person("ann"), 4, plan((30, 90), (90, 120))).text_at("id")
+    history = person("ann").get("/batches/{id}/history")
+    expect sent <= json.decode<Moment>(history.json_at("items.0.at")) <= Clock.now()
+  })
+}
+
 // Ann books 6 trays of a rye that needs no minimum, and records her first steps at these minutes.
 fn begun_batch(plan_json: Str, minutes: [Int]) -> Text {
   expect outcome(person("lea").put("/recipes/rye", limits(0, 90))) == "200"
