@@ -69,7 +69,8 @@
 - A hold goes by the clock, and not by the time that a baker gives. So a bake that began in time, but
   is only recorded after the limit, needs a lead's decision too.
 - That's the machine's clock, even when it's set back, so dough that's within its limit by the new time
-  is released.
+  is released. But for at most a minute after the clock is set back, a write may still treat such dough as
+  held, and a lead can then decide about it.
 - A lead can only decide about overproofed dough that isn't in the oven yet, which may be their own.
   A decision to bake doesn't expire, but a lead may still replace it with rework or discard.
 - Reworked dough gives up both bookings and needs a new plan. Its rise starts again, and needs a new

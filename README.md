@@ -56,6 +56,10 @@ A list has `items` and `next`, which you pass as `?from=` for the next page, and
 to 200. A refusal has an `error`, such as `deck_full`, and a `message`. To retry a write safely, send
 it with an `Idempotency-Key` header.
 
+Setting the machine's clock back releases dough that's within its limit by the new time. For at most a minute
+after the service notices that, which takes up to a second, a write may still treat such dough as held, though
+it isn't shown or listed as `held`. A lead can then decide about it.
+
 A query name or a body's field that the route doesn't use gets 400 `unknown_name`, with a message that names
 it. Lists that come in pages use `from` and `limit`, and `GET /batches` also uses `baker`. No other route
 uses any query name, though `/healthz` ignores them. A cancel takes no body or `{}`, and any other gets 400.
@@ -191,6 +195,7 @@ It's only tested that a route passes on what was sent, and shows what was saved.
   lead's decision to bake.
 - That a search gets its defaults for `from` and `prefer`, keeps to 14 days, and answers within a second
   with 20 stations and 5,000 open batches.
+- That writes go by the new time a minute after the clock is set back.
 - That the plan that's found is then booked, and that a preview changes nothing.
 - That callers who act at once are served one at a time, that a retry with an `Idempotency-Key` isn't done
   twice, and that what was confirmed survives a crash.

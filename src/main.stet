@@ -3,8 +3,10 @@
 import cores
 import settings
 import system
+import tasks
 import server/config
 import server/http
+import server/rules
 import server/saved_state
 import ./access
 import ./batch_routes
@@ -18,6 +20,21 @@ fn add_routes(edit router: http.Router<Text>) {
   station_routes.add_routes(edit router)
   batch_routes.add_routes(edit router)
   router.health("/healthz", () => true)
+  router.background(() => follow_clock())
+}
+
+// The store's time stands still while the clock is up to a minute behind its last change. An empty
+// change makes it follow a larger step at once, and not stand still later as the clock catches up.
+fn follow_clock() {
+  var before = Clock.now()
+  while tasks.sleep(1s) is :woke {
+    now = Clock.now()
+    if now < before {
+      database.change(rules.no_caller(), (_, _) => {})
+    }
+
+    before = now
+  }
 }
 
 fn main() {
