@@ -1,10 +1,5 @@
 # Notes
 
-## Open questions
-- What should happen when a batch's new number of trays doesn't fit? The ticket lists no refusal for that,
-  but rule 1 forbids overbooking. So for now it gets 409 `rack_full` or `deck_full`, and the baker has to
-  move the batch first. That's so even if the only minutes that lack room have already passed.
-
 ## Rules that must always hold
 1. No rack or deck is ever booked for more trays than it holds, even when two of us claim it at once.
 2. My batch gets both its rack and its deck, or neither. If a new plan is refused, I keep the old one.
@@ -80,8 +75,9 @@
 - A batch's recipe never changes. To change it, cancel the batch and book another.
 - A batch's trays can be changed until it's in the oven or over, but not while it's held. Overproofed
   dough that a lead has decided to bake or rework isn't held.
-- More trays need room for the whole of each open booking, including any of it that's in the past. Fewer
-  trays are never refused for room, and nor are those of dough that's waiting to be reworked.
+- More trays need room for the whole of each open booking, including any of it that's in the past, or they
+  get `rack_full` or `deck_full`. Fewer trays are never refused for room, and nor are those of dough that's
+  waiting to be reworked.
 - A reworked, discarded or canceled batch's recorded times are only shown in its history.
 - A capacity can't be lowered below what's booked from now on. Nothing is ever deleted, but a
   capacity of 0 takes a rack or a deck out of service.

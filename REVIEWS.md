@@ -1,5 +1,8 @@
 # Reviews
 
+The owner has answered both reviews below, in the ticket at 6b7efe7. It dealt with the clock bug and questions
+8, 10, 11 and 14. For the other questions, the service keeps its behavior.
+
 ## 2027-01-06, at b37bdb7
 One minor bug. Nothing was found that overbooks a station, gets around a lead, changes someone else's
 batch, panics, or loses a confirmed write in a crash.
