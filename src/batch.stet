@@ -56,7 +56,7 @@ pub fn Batch.new(baker: Str, recipe: Name, trays: Trays, plan: Plan) -> Batch {
   Batch { baker, recipe, trays, plan }
 }
 
-// Which booking is open, in the words of NOTES.md and apart from how the code works it out. The
+// Which booking is open, in the words of README.md and apart from how the code works it out. The
 // proofs about capacity count these.
 pub spec fn Batch.open_booking(self, kind: Kind) -> Booking? {
   if @progress is :canceled | :discarded | :reworking { return none }
