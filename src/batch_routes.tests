@@ -1,22 +1,15 @@
 // Scenes about booking a batch, and what happens to it afterward.
 import tasks
 import server/scenarios { move_clock, power_loss, start, wait }
-import ./main
 import ./scene {
-  at, book, capacity, outcome, limits, person, plan, replan, step, call_off, rule_on,
+  Kitchen, anns_batch, at, book, call_off, capacity, in_kitchen, limits, outcome, person, plan,
+  replan, rule_on, step, twin_kitchen,
 }
 
 with scenarios
 
-fn in_kitchen(scenario: fn()) {
-  scenarios.run(main.main, settings: scene.tokens, () => {
-    scene.set_up_kitchen()
-    scenario()
-  })
-}
-
 test "a baker books a rack and a deck, and everyone can see it" {
-  in_kitchen(() => {
+  in_kitchen(twin_kitchen, () => {
     booked = book(person("ann"), 4, plan((0, 60), (60, 90)))
     expect booked.status() == 201
     seen = person("bo").get("/batches/{booked.text_at("id")}")
@@ -27,7 +20,7 @@ test "a baker books a rack and a deck, and everyone can see it" {
 }
 
 test "a batch that's refused one stage doesn't keep the other" {
-  in_kitchen(() => {
+  in_kitchen(twin_kitchen, () => {
     ann = person("ann")
     expect outcome(book(ann, 6, plan((0, 60), (60, 90)))) == "201"
     expect outcome(book(ann, 4, plan((0, 60), (89, 120)))) == "409 deck_full"
@@ -37,7 +30,7 @@ test "a batch that's refused one stage doesn't keep the other" {
 }
 
 test "a plan has to make sense, and keep to its recipe's limits" {
-  in_kitchen(() => {
+  in_kitchen(twin_kitchen, () => {
     for (sent, expected) in [
       (plan((0, 30), (30, 31)), "201"),
       (plan((-4, 60), (86, 120)), "201"),
@@ -58,7 +51,7 @@ test "a plan has to make sense, and keep to its recipe's limits" {
 }
 
 test "a capacity can't go below what's booked, until that time has passed" {
-  in_kitchen(() => {
+  in_kitchen(twin_kitchen, () => {
     lea = person("lea")
     _ = book(person("ann"), 4, plan((0, 60), (60, 90)))
     expect outcome(lea.put("/decks/d1", capacity(3))) == "409 already_booked"
@@ -69,7 +62,7 @@ test "a capacity can't go below what's booked, until that time has passed" {
 }
 
 test "when two bakers and a lead all want the same room at once, only one gets it" {
-  in_kitchen(() => {
+  in_kitchen(twin_kitchen, () => {
     statuses = simulate(only: [], () => tasks.map_index(3, i => match i {
       0 => book(person("ann"), 4, plan((0, 60), (60, 90))).status()
       1 => book(person("bo"), 4, plan((0, 60), (75, 105), rack: "r2")).status()
@@ -82,7 +75,7 @@ test "when two bakers and a lead all want the same room at once, only one gets i
 }
 
 test "batches are listed newest first, and on their stations in order of time" {
-  in_kitchen(() => {
+  in_kitchen(twin_kitchen, () => {
     (ann, bo) = (person("ann"), person("bo"))
     later = book(ann, 4, plan((60, 120), (120, 150))).text_at("id")
     sooner = book(bo, 2, plan((0, 60), (60, 90), deck: "d2")).text_at("id")
@@ -99,7 +92,7 @@ test "batches are listed newest first, and on their stations in order of time" {
 }
 
 test "a batch's history begins with its booking" {
-  in_kitchen(() => {
+  in_kitchen(twin_kitchen, () => {
     id = book(person("ann"), 4, plan((0, 60), (60, 90))).text_at("id")
     history = person("bo").get("/batches/{id}/history")
     expect history.text_at("items.0.event") == "booked" and history.text_at("items.0.by") == "ann"
@@ -116,7 +109,7 @@ fn start_rye() -> Text {
 }
 
 test "a batch goes through its steps in order, and gives up each station as it leaves it" {
-  in_kitchen(() => {
+  in_kitchen(twin_kitchen, () => {
     (ann, id) = (person("ann"), start_rye())
     move_clock(50m)
     expect outcome(step(person("bo"), id, "end_proof")) == "403 not_yours"
@@ -145,7 +138,7 @@ test "a batch goes through its steps in order, and gives up each station as it l
 }
 
 test "dough that overproofs on the bench is held, whatever time is given or recipe is changed" {
-  in_kitchen(() => {
+  in_kitchen(twin_kitchen, () => {
     (ann, lea, id) = (person("ann"), person("lea"), start_rye())
     move_clock(89m)
     expect step(ann, id, "end_proof", 60).text_at("status") == "proofed"
@@ -163,7 +156,7 @@ test "dough that overproofs on the bench is held, whatever time is given or reci
 }
 
 test "a batch moves as a whole, and keeps its old plan if the new one is refused" {
-  in_kitchen(() => {
+  in_kitchen(twin_kitchen, () => {
     (ann, bo) = (person("ann"), person("bo"))
     id = book(ann, 6, plan((0, 60), (60, 90))).text_at("id")
     expect outcome(book(bo, 1, plan((40, 100), (100, 130), rack: "r2"))) == "201"
@@ -179,7 +172,7 @@ test "a batch moves as a whole, and keeps its old plan if the new one is refused
 }
 
 test "a stage that's under way can be made longer, and one that has ended can't change" {
-  in_kitchen(() => {
+  in_kitchen(twin_kitchen, () => {
     (ann, id) = (person("ann"), start_rye())
     move_clock(40m)
     expect outcome(replan(ann, id, plan((0, 70), (70, 100), rack: "r2"))) == "400 in_the_past"
@@ -198,7 +191,7 @@ test "a stage that's under way can be made longer, and one that has ended can't 
 }
 
 test "canceling gives up both stations, but isn't a way around a lead" {
-  in_kitchen(() => {
+  in_kitchen(twin_kitchen, () => {
     (ann, id) = (person("ann"), start_rye())
     expect outcome(call_off(person("bo"), id)) == "403 not_yours"
     expect call_off(ann, id).text_at("status") == "canceled"
@@ -221,7 +214,7 @@ fn held_rye() -> Text {
 }
 
 test "a lead lets overproofed dough be baked, and the decision is kept with their name" {
-  in_kitchen(() => {
+  in_kitchen(twin_kitchen, () => {
     (ann, lea, id) = (person("ann"), person("lea"), held_rye())
     expect rule_on(ann, id, "bake").status() == 403
     expect rule_on(lea, id, "bake", "still has spring").text_at("status") == "proofed"
@@ -239,7 +232,7 @@ test "a lead lets overproofed dough be baked, and the decision is kept with thei
 }
 
 test "a bake that began in time but is recorded late gets its true time, once a lead agrees" {
-  in_kitchen(() => {
+  in_kitchen(twin_kitchen, () => {
     id = held_rye()
     _ = rule_on(person("lea"), id, "bake")
     expect step(person("ann"), id, "start_bake", 65).json_at("overproofed") == "false"
@@ -247,13 +240,13 @@ test "a bake that began in time but is recorded late gets its true time, once a 
 }
 
 test "dough can't be approved before it has overproofed" {
-  in_kitchen(() => {
+  in_kitchen(twin_kitchen, () => {
     expect outcome(rule_on(person("lea"), start_rye(), "bake")) == "409 not_held"
   })
 }
 
 test "reworked dough needs a new plan, and an earlier approval doesn't cover its second rise" {
-  in_kitchen(() => {
+  in_kitchen(twin_kitchen, () => {
     (ann, id) = (person("ann"), held_rye())
     _ = rule_on(person("lea"), id, "bake")
     expect rule_on(person("max"), id, "rework").text_at("status") == "reworking"
@@ -273,7 +266,7 @@ test "reworked dough needs a new plan, and an earlier approval doesn't cover its
 }
 
 test "when one lead discards dough as another approves it, it's either baked or thrown out" {
-  in_kitchen(() => {
+  in_kitchen(twin_kitchen, () => {
     id = held_rye()
     statuses = simulate(only: [], () => tasks.map_index(3, i => match i {
       0 => rule_on(person("lea"), id, "bake").status()
@@ -294,7 +287,7 @@ test "when one lead discards dough as another approves it, it's either baked or 
 }
 
 test "a time that couldn't be shown as RFC 3339 is refused" {
-  in_kitchen(() => {
+  in_kitchen(twin_kitchen, () => {
     (ann, usual) = (person("ann"), plan((0, 60), (60, 90)))
     expect book(ann, 1, usual.replace(at(90), "9999-12-31T23:59:59-23:00")).status() == 400
     id = book(ann, 1, usual.replace(at(90), "9999-12-31T23:59:59Z")).text_at("id")
@@ -324,7 +317,7 @@ fn expect_kept(reply: scenarios.Reply, id: Text) {
 }
 
 test "each kind of change outlasts a power failure just after it's confirmed" {
-  in_kitchen(() => {
+  in_kitchen(twin_kitchen, () => {
     (ann, lea) = (person("ann"), person("lea"))
     booked = book(ann, 4, plan((0, 60), (60, 90)))
     id = booked.text_at("id")
@@ -343,7 +336,7 @@ test "each kind of change outlasts a power failure just after it's confirmed" {
 }
 
 test "the history shows each plan, time and decision that the batch has since dropped" {
-  in_kitchen(() => {
+  in_kitchen(twin_kitchen, () => {
     (ann, id) = (person("ann"), held_rye())
     _ = rule_on(person("lea"), id, "bake", "still has spring")
     move_clock(10m)
@@ -382,7 +375,7 @@ test "the history shows each plan, time and decision that the batch has since dr
 }
 
 test "when two batches move to the same deck as a third is booked there, the losers keep theirs" {
-  in_kitchen(() => {
+  in_kitchen(twin_kitchen, () => {
     (ann, bo) = (person("ann"), person("bo"))
     (bakers, before) = ([ann, bo], [plan((0, 60), (60, 90)), plan((30, 90), (90, 120))])
     ids = [book(ann, 4, before[0]).text_at("id"), book(bo, 4, before[1]).text_at("id")]
@@ -404,7 +397,7 @@ test "when two batches move to the same deck as a third is booked there, the los
 }
 
 test "after a capacity is lowered, a booking that's under way only needs room for what it adds" {
-  in_kitchen(() => {
+  in_kitchen(twin_kitchen, () => {
     (ann, bo, id) = (person("ann"), person("bo"), start_rye())
     expect outcome(book(bo, 6, plan((0, 30), (30, 60)))) == "201"  // Bo never closes this one.
     move_clock(40m)
@@ -419,7 +412,7 @@ test "after a capacity is lowered, a booking that's under way only needs room fo
 }
 
 test "dough that's in the oven keeps its share of a deck" {
-  in_kitchen(() => {
+  in_kitchen(twin_kitchen, () => {
     (ann, bo, id) = (person("ann"), person("bo"), start_rye())
     expect outcome(book(bo, 2, plan((0, 60), (60, 90)))) == "201"
     move_clock(30m)
@@ -431,7 +424,7 @@ test "dough that's in the oven keeps its share of a deck" {
 }
 
 test "a baker can cancel dough that a lead sent to be reworked, and the decision is kept" {
-  in_kitchen(() => {
+  in_kitchen(twin_kitchen, () => {
     id = held_rye()
     expect rule_on(person("lea"), id, "rework").json_at("overproofed") == "true"
     canceled = call_off(person("ann"), id)
@@ -440,7 +433,7 @@ test "a baker can cancel dough that a lead sent to be reworked, and the decision
 }
 
 test "setting the clock back releases held dough, unless it left its rack after its limit" {
-  in_kitchen(() => {
+  in_kitchen(twin_kitchen, () => {
     ann = person("ann")
     late = book(ann, 2, plan((0, 60), (60, 90))).text_at("id")
     _ = step(ann, late, "start_proof", 0)
@@ -465,7 +458,7 @@ fn released_rye(set_back: Duration) -> Text {
 }
 
 test "just after the clock is set back a little, dough is still refused, and a lead can decide" {
-  in_kitchen(() => {
+  in_kitchen(twin_kitchen, () => {
     id = released_rye(40s)
     expect outcome(step(person("ann"), id, "start_bake")) == "409 overproofed"
     expect outcome(rule_on(person("lea"), id, "bake")) == "200"
@@ -474,14 +467,14 @@ test "just after the clock is set back a little, dough is still refused, and a l
 }
 
 test "just after the clock is set back by over a minute, dough that's released can be baked" {
-  in_kitchen(() => {
+  in_kitchen(twin_kitchen, () => {
     id = released_rye(each(61s, 20m))
     expect step(person("ann"), id, "start_bake").text_at("status") == "baking"
   })
 }
 
 test "released dough can be baked a minute after the clock is set back, in a quiet kitchen too" {
-  in_kitchen(() => {
+  in_kitchen(twin_kitchen, () => {
     id = released_rye(90s)
     wait(61s)
     expect outcome(step(person("ann"), id, "start_bake")) == "200"
@@ -489,7 +482,7 @@ test "released dough can be baked a minute after the clock is set back, in a qui
 }
 
 test "however far the clock is set back, a write goes by the new time once a minute has passed" {
-  in_kitchen(() => {
+  in_kitchen(twin_kitchen, () => {
     // Just after it opens, the store would notice the step by itself.
     wait(30m)
     expect outcome(person("lea").put("/racks/r2", capacity(9))) == "200"
@@ -504,19 +497,13 @@ test "however far the clock is set back, a write goes by the new time once a min
   })
 }
 
-// Ann books 6 trays of a rye that needs no minimum, and records her first steps at these minutes.
-fn begun_batch(plan_json: Str, minutes: [Int]) -> Text {
-  expect outcome(person("lea").put("/recipes/rye", limits(0, 90))) == "200"
-  id = book(person("ann"), 6, plan_json).text_at("id")
-  for index, minute in minutes {
-    expect outcome(step(person("ann"), id, Step.all[index].name, minute)) == "200"
-  }
-
-  id
-}
+// Its rye needs no minimum, so a booking that began minutes ago can already be over.
+const quick_kitchen = Kitchen { ..twin_kitchen, min_proof: 0 }
 
 // Her 6 trays went in a minute ago, and fill d1 until 09:39.
-fn baking_batch() -> Text { begun_batch(plan((-4, -1), (-1, 39)), [-4, -1, -1]) }
+fn baking_batch() -> Text {
+  anns_batch(6, plan((-4, -1), (-1, 39)), steps_at: [-4, -1, -1])
+}
 
 fn ask_for_her_deck() -> Text {
   outcome(book(person("bo"), 6, plan((0, 10), (10, 30), "r2")))
@@ -528,7 +515,7 @@ fn expect_outcomes(id: Str, plans: [(Text, Str)]) {
 }
 
 test "nobody can put off a bake that's under way, so its deck stays taken" {
-  in_kitchen(() => {
+  in_kitchen(quick_kitchen, () => {
     id = baking_batch()
     before = everything([id])
     for name in ["ann", "lea"] {
@@ -545,8 +532,8 @@ test "nobody can put off a bake that's under way, so its deck stays taken" {
 }
 
 test "when a bake is put off just as it goes in and another baker wants its deck, one order wins" {
-  in_kitchen(() => {
-    id = begun_batch(plan((-4, -1), (-1, 39)), [-4, -1])
+  in_kitchen(quick_kitchen, () => {
+    id = anns_batch(6, plan((-4, -1), (-1, 39)), steps_at: [-4, -1])
     outcomes = simulate(only: [], () => tasks.map_index(3, i => match i {
       0 => step(person("ann"), id, "start_bake").text_at("plan.bake.start")
       1 => outcome(replan(person("lea"), id, plan((-4, -1), (1440, 1480))))
@@ -565,7 +552,7 @@ test "when a bake is put off just as it goes in and another baker wants its deck
 }
 
 test "a bake that's under way can be given any end that's still to come" {
-  in_kitchen(() => {
+  in_kitchen(quick_kitchen, () => {
     expect_outcomes(baking_batch(), [
       (plan((-4, -1), (-4, -2)), "409 under_way"),
       (plan((-4, -1), (-1, 20)), "200"),
@@ -575,15 +562,15 @@ test "a bake that's under way can be given any end that's still to come" {
 }
 
 test "a bake that's under way can move to another deck, which frees the first" {
-  in_kitchen(() => {
+  in_kitchen(quick_kitchen, () => {
     expect_outcomes(baking_batch(), [(plan((-4, -1), (-1, 39), deck: "d2"), "200")])
     expect ask_for_her_deck() == "201"
   })
 }
 
 test "dough that's on its rack keeps that booking, but its bake moves freely" {
-  in_kitchen(() => {
-    id = begun_batch(plan((-4, 40), (40, 70)), [-4])
+  in_kitchen(quick_kitchen, () => {
+    id = anns_batch(6, plan((-4, 40), (40, 70)), steps_at: [-4])
     refusal = replan(person("ann"), id, plan((10, 40), (40, 70)))
     expect outcome(refusal) == "409 under_way"
     expect refusal.text_at("message").starts_with("the proof is under way")
@@ -595,8 +582,8 @@ test "dough that's on its rack keeps that booking, but its bake moves freely" {
 }
 
 test "a baker who began early can bring the booking forward, but can't put it off" {
-  in_kitchen(() => {
-    expect_outcomes(begun_batch(plan((60, 120), (120, 150)), [0]), [
+  in_kitchen(quick_kitchen, () => {
+    expect_outcomes(anns_batch(6, plan((60, 120), (120, 150)), steps_at: [0]), [
       (plan((70, 120), (120, 150)), "409 under_way"),
       (plan((60, 100), (120, 150)), "200"),
       (plan((30, 100), (120, 150)), "200"),
@@ -607,8 +594,8 @@ test "a baker who began early can bring the booking forward, but can't put it of
 }
 
 test "a booking that was overrun can be repeated, or changed to one that isn't over" {
-  in_kitchen(() => {
-    expect_outcomes(begun_batch(plan((-4, -2), (10, 40)), [-4]), [
+  in_kitchen(quick_kitchen, () => {
+    expect_outcomes(anns_batch(6, plan((-4, -2), (10, 40)), steps_at: [-4]), [
       (plan((-4, -2), (20, 50)), "200"),
       (plan((-4, -1), (20, 50)), "409 under_way"),
       (plan((-4, -2), (20, 50), rack: "r2"), "409 under_way"),
@@ -618,8 +605,9 @@ test "a booking that was overrun can be repeated, or changed to one that isn't o
 }
 
 test "held or approved dough keeps its rack, until it's sent to be reworked" {
-  in_kitchen(() => {
-    (id, later) = (begun_batch(plan((-4, 40), (40, 70)), [-100]), plan((200, 240), (240, 270)))
+  in_kitchen(quick_kitchen, () => {
+    (id, later) =
+      (anns_batch(6, plan((-4, 40), (40, 70)), steps_at: [-100]), plan((200, 240), (240, 270)))
     expect person("ann").get("/batches/{id}").text_at("status") == "held"
     expect_outcomes(id, [(later, "409 under_way")])
     expect outcome(rule_on(person("lea"), id, "bake")) == "200"
@@ -630,8 +618,8 @@ test "held or approved dough keeps its rack, until it's sent to be reworked" {
 }
 
 test "a stage that hasn't started can be put off, though its booking has begun" {
-  in_kitchen(() => {
-    id = begun_batch(plan((-4, 40), (40, 70)), [])
+  in_kitchen(quick_kitchen, () => {
+    id = anns_batch(6, plan((-4, 40), (40, 70)))
     expect_outcomes(id, [(plan((200, 240), (240, 270)), "200")])
   })
 }

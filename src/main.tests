@@ -3,11 +3,12 @@ import tasks
 import server/access_test { Customer }
 import server/request_search
 import server/scenarios { anonymous, start_command }
-import ./scene { book, capacity, limits, person, plan, replan, rule_on, step }
+import ./scene {
+  book, call_off, capacity, in_kitchen, limits, person, plan, recount, replan, rule_on, step,
+  twin_kitchen, with_server,
+}
 
 with scenarios
-
-fn with_server(scenario: fn()) { scenarios.run(main, settings: scene.tokens, scenario) }
 
 test "only a lead sets a recipe's limits" {
   with_server(() => {
@@ -76,8 +77,7 @@ fn book_once(i: Int) -> scenarios.Reply {
 // The deck has room for two of these three.
 test "whatever fails, a confirmed batch keeps both stages, and a retry doesn't book it twice" {
   set_time_limit(5m)
-  with_server(() => {
-    scene.set_up_kitchen()
+  in_kitchen(twin_kitchen, () => {
     ann = person("ann")
     replies = simulate(() => tasks.map_index(3, i => book_once(i)))
     (rack, deck) = (ann.get("/racks/r1"), ann.get("/decks/d1"))
@@ -104,8 +104,7 @@ fn held_batch(baker: scenarios.TestClient) -> Text {
 
 test "whatever fails, a decision is saved along with its effect and its history, or not at all" {
   set_time_limit(5m)
-  with_server(() => {
-    scene.set_up_kitchen()
+  in_kitchen(twin_kitchen, () => {
     (ann, lea) = (person("ann"), person("lea"))
     id = held_batch(ann)
     reply = simulate(() => rule_on(lea, id, "discard"))
@@ -123,14 +122,14 @@ test "whatever fails, a decision is saved along with its effect and its history,
 // The two tests below find each route by themselves, and copy the requests that are sent here.
 // There's one kitchen, so their two "customers" are two of its bakers.
 fn set_up_baker(name: Str) -> Customer {
-  scene.set_up_kitchen()
+  twin_kitchen.set_up()
   (lea, baker) = (person("lea"), person(if name == access_test.names[0] { "ann" } else { "bo" }))
-  _ = scene.call_off(baker, book(baker, 1, plan((0, 60), (60, 90))).text_at("id"))
+  _ = call_off(baker, book(baker, 1, plan((0, 60), (60, 90))).text_at("id"))
   (reworked, approved) = (held_batch(baker), held_batch(baker))
   _ = rule_on(lea, reworked, "rework", name)
   _ = replan(baker, reworked, plan((30, 90), (90, 120)))
   _ = rule_on(lea, approved, "bake", name)
-  _ = scene.recount(baker, reworked, 2)
+  _ = recount(baker, reworked, 2)
   for each_step in ["end_proof", "start_bake", "end_bake"] { _ = step(baker, approved, each_step) }
   _ = held_batch(baker)
   leads_only = "PUT POST /racks/* /decks/* /recipes/* /batches/:id/decisions"

@@ -1,9 +1,10 @@
 // Helpers for the tests that run the real server on a simulated network, disk and clock.
 import json
 import server/scenarios { Reply, TestClient, as_user }
+import ./main
 
 // Lea and Max are leads, and Ann and Bo are bakers.
-pub const tokens: List<Text> = [
+const tokens: List<Text> = [
   "LEAD_TOKENS=lea:token-of-lea-0123456789,max:token-of-max-0123456789",
   "BAKER_TOKENS=ann:token-of-ann-0123456789,bo:token-of-bo-0123456789",
 ]
@@ -18,14 +19,29 @@ pub fn limits(min_minutes: Int, max_minutes: Int) -> Text {
 
 pub fn capacity(trays: Int) -> Text { json.object().put("capacity", trays).finish() }
 
-// Racks r1 and r2 hold 10 trays, decks d1 and d2 hold 6, and rye proofs for 30 to 90 minutes.
-pub fn set_up_kitchen() {
+// Each station's path and capacity. The one recipe is rye, which proofs for at most 90 minutes.
+pub data Kitchen { stations: List<(Text, Int)>, min_proof: Int = 30 }
+
+pub const small_kitchen = Kitchen { stations: [("/racks/left", 20), ("/decks/top", 12)] }
+
+pub const twin_kitchen = Kitchen {
+  stations: [("/racks/r1", 10), ("/decks/d1", 6), ("/racks/r2", 10), ("/decks/d2", 6)],
+}
+
+pub fn Kitchen.set_up(self) {
   lea = person("lea")
-  expect lea.put("/recipes/rye", limits(30, 90)).status() == 200
-  for number in [1, 2] {
-    expect lea.put("/racks/r{number}", capacity(10)).status() == 200
-    expect lea.put("/decks/d{number}", capacity(6)).status() == 200
-  }
+  expect lea.put("/recipes/rye", limits(@min_proof, 90)).status() == 200
+  for (path, trays) in @stations { expect lea.put(path, capacity(trays)).status() == 200 }
+}
+
+// Runs a scene on a server that has no data yet.
+pub fn with_server(scenario: fn()) { scenarios.run(main.main, settings: tokens, scenario) }
+
+pub fn in_kitchen(kitchen: Kitchen, scenario: fn()) {
+  with_server(() => {
+    kitchen.set_up()
+    scenario()
+  })
 }
 
 // The time that's this many minutes after 09:00, which is just before a scene begins.
@@ -36,6 +52,13 @@ pub fn plan(on_rack: (Int, Int), on_deck: (Int, Int), rack: Str = "r1", deck: St
   deck_time = json.object().put("deck", deck).put("start", at(on_deck.0)).put("end", at(on_deck.1))
   json.object().object("proof", rack_time).object("bake", deck_time).finish()
 }
+
+// A plan on the small kitchen's stations.
+pub fn left_top(on_rack: (Int, Int), on_deck: (Int, Int)) -> Text {
+  plan(on_rack, on_deck, "left", "top")
+}
+
+pub fn usual_plan() -> Text { left_top((0, 60), (60, 100)) }
 
 pub fn book(baker: TestClient, trays: Int, plan_json: Str, recipe: Str = "rye") -> Reply {
   baker.post("/batches", "\{\"recipe\":\"{recipe}\",\"trays\":{trays},\"plan\":{plan_json}}")
@@ -70,4 +93,15 @@ pub fn call_off(baker: TestClient, id: Str) -> Reply { baker.post("/batches/{id}
 pub fn rule_on(lead: TestClient, id: Str, verdict: Str, note: Str = "") -> Reply {
   body = json.object().put("verdict", verdict).put("note", note).finish()
   lead.post("/batches/{id}/decisions", body)
+}
+
+// Ann books a batch, and records its first steps at these minutes. Returns its id.
+pub fn anns_batch(trays: Int, plan_json: Str, steps_at: [Int] = []) -> Text {
+  id = book(person("ann"), trays, plan_json).text_at("id")
+  for index, minute in steps_at {
+    name = ["start_proof", "end_proof", "start_bake", "end_bake"][index]
+    expect outcome(step(person("ann"), id, name, minute)) == "200"
+  }
+
+  id
 }

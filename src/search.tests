@@ -2,29 +2,22 @@
 import json
 import tasks
 import server/scenarios { Reply, TestClient, move_clock }
-import ./main
-import ./scene { at, book, capacity, limits, outcome, person, plan, replan, rule_on, step }
+import ./scene {
+  Kitchen, anns_batch, at, book, call_off, capacity, in_kitchen, left_top, limits, outcome, person,
+  plan, replan, rule_on, small_kitchen, step, usual_plan,
+}
 
 with scenarios
 
-fn with_stations(stations: [(Text, Int)], scenario: fn()) {
-  scenarios.run(main.main, settings: scene.tokens, () => {
-    lea = person("lea")
-    expect lea.put("/recipes/rye", limits(30, 90)).status() == 200
-    for (path, trays) in stations { expect lea.put(path, capacity(trays)).status() == 200 }
-    scenario()
-  })
+const mixed_kitchen = Kitchen {
+  stations: [
+    ("/racks/left", 10),
+    ("/racks/right", 20),
+    ("/decks/top", 6),
+    ("/decks/low", 6),
+    ("/decks/wide", 12),
+  ],
 }
-
-fn in_kitchen(scenario: fn()) { with_stations(usual_stations, scenario) }
-
-const usual_stations: List<(Text, Int)> = [
-  ("/racks/left", 10),
-  ("/racks/right", 20),
-  ("/decks/top", 6),
-  ("/decks/low", 6),
-  ("/decks/wide", 12),
-]
 
 // A time of tomorrow, in the minutes that `at` and `plan` take.
 fn clock(hour: Int, minute: Int = 0) -> Int { (24 + hour - 9) * 60 + minute }
@@ -66,7 +59,7 @@ fn expect_preview(reply: Reply, expected: Str) {
 fn count_batches() -> Int { person("bo").get("/batches").int_at("items.size") }
 
 test "each search takes the earliest bake, on the smallest stations that have room" {
-  in_kitchen(() => {
+  in_kitchen(mixed_kitchen, () => {
     for expected in [
       hour_plan("left", clock(4), "low", clock(5)),
       hour_plan("right", clock(4), "top", clock(5)),
@@ -85,7 +78,7 @@ test "each search takes the earliest bake, on the smallest stations that have ro
 }
 
 test "a preview shows the latest or the earliest plan, and books nothing" {
-  in_kitchen(() => {
+  in_kitchen(mixed_kitchen, () => {
     (ann, ask) = (person("ann"), Ask { proof_minutes: none, preview: true })
     expect_preview(
       find_new(ann, 8, Ask { ..ask, prefer: "latest" }),
@@ -103,7 +96,7 @@ test "a preview shows the latest or the earliest plan, and books nothing" {
 }
 
 test "dough may wait on the bench for a deck, but not past its limit" {
-  in_kitchen(() => {
+  in_kitchen(mixed_kitchen, () => {
     (ann, bo, ask) = (person("ann"), person("bo"), Ask { preview: true })
     first = book(bo, 12, plan((clock(3), clock(4)), (clock(4), clock(5, 30)), "right", "wide"))
     second = plan((clock(5), clock(6, 30)), (clock(6, 30), clock(7)), "right", "wide")
@@ -122,7 +115,7 @@ test "dough may wait on the bench for a deck, but not past its limit" {
 
 test "twenty searches at once are answered as if one after another" {
   set_time_limit(5m)
-  in_kitchen(() => {
+  in_kitchen(mixed_kitchen, () => {
     replies =
       simulate(only: [], () => tasks.map_index(20, _ => find_new(person("ann"), 12, Ask {})))
     expect replies.count(reply => outcome(reply) == "409 no_room") == 17
@@ -133,7 +126,7 @@ test "twenty searches at once are answered as if one after another" {
 }
 
 test "a search starts after now, and proofs for a minute if the recipe has no minimum" {
-  in_kitchen(() => {
+  in_kitchen(mixed_kitchen, () => {
     expect outcome(person("lea").put("/recipes/rye", limits(0, 90))) == "200"
     for from in [none, some(at(-600)), some(at(0))] {
       ask = Ask { proof_minutes: none, from, preview: true }
@@ -143,7 +136,7 @@ test "a search starts after now, and proofs for a minute if the recipe has no mi
 }
 
 test "a search has to make sense, and any other refusal comes before no_room" {
-  in_kitchen(() => {
+  in_kitchen(mixed_kitchen, () => {
     (ann, fortnight) = (person("ann"), 14 * 24 * 60)
     for (ask, expected) in [
       (Ask { until: none }, "400 bad_request"),
@@ -176,7 +169,7 @@ test "a search has to make sense, and any other refusal comes before no_room" {
 }
 
 test "a new batch takes a plan or a search, and nothing else" {
-  in_kitchen(() => {
+  in_kitchen(mixed_kitchen, () => {
     (find, by_hand) = (Ask { from: none }.json(), hour_plan("left", clock(4), "low", clock(5)))
     for rest in [
       "",
@@ -196,7 +189,7 @@ test "a new batch takes a plan or a search, and nothing else" {
 }
 
 test "a preview leaves its idempotency key unused, and a repeated search books once" {
-  in_kitchen(() => {
+  in_kitchen(mixed_kitchen, () => {
     ann = person("ann").with_header("idempotency-key", "one")
     expect outcome(find_new(ann, 6, Ask { preview: true })) == "200"
     booked = find_new(ann, 6, Ask {})
@@ -214,7 +207,7 @@ fn batch_and_history(id: Str) -> List<Text> {
 }
 
 test "a batch isn't in its own way, and keeps its plan unless a search books another" {
-  in_kitchen(() => {
+  in_kitchen(mixed_kitchen, () => {
     (ann, bo) = (person("ann"), person("bo"))
     id = book(ann, 12, hour_plan("right", clock(4, 30), "wide", clock(5, 30))).text_at("id")
     before = batch_and_history(id)
@@ -243,7 +236,7 @@ test "a batch isn't in its own way, and keeps its plan unless a search books ano
 }
 
 test "a batch is moved by a whole plan or a search, and nothing else" {
-  in_kitchen(() => {
+  in_kitchen(mixed_kitchen, () => {
     by_hand = hour_plan("left", clock(4), "low", clock(5))
     booked = book(person("ann"), 6, by_hand)
     find = "\"find\":{Ask {}.json()}"
@@ -266,22 +259,11 @@ test "a batch is moved by a whole plan or a search, and nothing else" {
   })
 }
 
-// Ann books 6 trays on `left` from 09:00 and `top` from 10:00, and records her first steps.
-fn begun_batch(minutes: [Int]) -> Text {
-  id = book(person("ann"), 6, hour_plan("left", 0, "top", 60)).text_at("id")
-  for index, minute in minutes {
-    name = ["start_proof", "end_proof", "start_bake", "end_bake"][index]
-    expect outcome(step(person("ann"), id, name, minute)) == "200"
-  }
-
-  id
-}
-
 fn soon() -> Ask { Ask { from: at(5), until: at(240) } }
 
 test "rising dough gets a bake within its limit, and its rack is cut to end there" {
-  in_kitchen(() => {
-    (ann, id) = (person("ann"), begun_batch([-50]))
+  in_kitchen(mixed_kitchen, () => {
+    (ann, id) = (person("ann"), anns_batch(6, usual_plan(), steps_at: [-50]))
     latest = Ask { ..soon(), prefer: "latest", preview: true }
     expect_preview(find_again(ann, id, latest), plan((0, 35), (35, 75), "left", "low"))
     expect outcome(find_again(ann, id, Ask { ..latest, from: at(41) })) == "409 no_room"
@@ -295,8 +277,8 @@ test "rising dough gets a bake within its limit, and its rack is cut to end ther
 }
 
 test "held dough needs a lead before a search, and reworked dough gets both stages" {
-  in_kitchen(() => {
-    (ann, lea, id) = (person("ann"), person("lea"), begun_batch([-100]))
+  in_kitchen(mixed_kitchen, () => {
+    (ann, lea, id) = (person("ann"), person("lea"), anns_batch(6, usual_plan(), steps_at: [-100]))
     expect outcome(find_again(ann, id, soon())) == "409 overproofed"
     expect outcome(rule_on(lea, id, "bake")) == "200"
     ask = Ask { ..soon(), preview: true }
@@ -309,8 +291,8 @@ test "held dough needs a lead before a search, and reworked dough gets both stag
 }
 
 test "proofed dough keeps its rack's booking, and once it's in the oven it's too late" {
-  in_kitchen(() => {
-    (ann, id) = (person("ann"), begun_batch([-50, 0]))
+  in_kitchen(mixed_kitchen, () => {
+    (ann, id) = (person("ann"), anns_batch(6, usual_plan(), steps_at: [-50, 0]))
     expected = plan((0, 60), (5, 45), "left", "low")
     unused = Ask { ..soon(), proof_minutes: 525_600, preview: true }
     expect_preview(find_again(ann, id, unused), expected)
@@ -323,10 +305,10 @@ test "proofed dough keeps its rack's booking, and once it's in the oven it's too
 }
 
 test "it's too late to search for a batch that was canceled or discarded" {
-  in_kitchen(() => {
-    canceled = begun_batch([])
-    expect outcome(scene.call_off(person("ann"), canceled)) == "200"
-    discarded = begun_batch([-100])
+  in_kitchen(mixed_kitchen, () => {
+    canceled = anns_batch(6, usual_plan())
+    expect outcome(call_off(person("ann"), canceled)) == "200"
+    discarded = anns_batch(6, usual_plan(), steps_at: [-100])
     expect outcome(rule_on(person("lea"), discarded, "discard")) == "200"
     for id in [canceled, discarded] {
       expect outcome(find_again(person("ann"), id, soon())) == "409 too_late"
@@ -335,7 +317,7 @@ test "it's too late to search for a batch that was canceled or discarded" {
 }
 
 test "dough that began early on a full rack isn't baked before its rack's booking starts" {
-  in_kitchen(() => {
+  in_kitchen(mixed_kitchen, () => {
     ann = person("ann")
     id = book(ann, 6, hour_plan("left", 30, "top", 90)).text_at("id")
     expect outcome(step(ann, id, "start_proof", -10)) == "200"
@@ -348,8 +330,8 @@ test "dough that began early on a full rack isn't baked before its rack's bookin
 }
 
 test "a batch keeps room that it holds, even where a clock that's set back has overbooked it" {
-  in_kitchen(() => {
-    (ann, id) = (person("ann"), begun_batch([-20, 0]))
+  in_kitchen(mixed_kitchen, () => {
+    (ann, id) = (person("ann"), anns_batch(6, usual_plan(), steps_at: [-20, 0]))
     move_clock(2h)
     for deck in ["top", "low", "wide"] {
       expect outcome(person("lea").put("/decks/{deck}", capacity(0))) == "200"
@@ -361,7 +343,7 @@ test "a batch keeps room that it holds, even where a clock that's set back has o
 }
 
 test "when two batches search for the one deck as a third is booked by search, each gets a turn" {
-  in_kitchen(() => {
+  in_kitchen(mixed_kitchen, () => {
     bakers = [person("ann"), person("bo")]
     ids = [0, 1].map(i => {
       book(bakers[i], 12, hour_plan("right", clock(9 + i), "wide", clock(10 + i))).text_at("id")
@@ -381,22 +363,6 @@ test "when two batches search for the one deck as a third is booked by search, e
   })
 }
 
-// Each station has room for just one batch of 12 trays.
-fn in_small_kitchen(scenario: fn()) {
-  with_stations([("/racks/left", 20), ("/decks/top", 12)], scenario)
-}
-
-fn left_top(on_rack: (Int, Int), on_deck: (Int, Int)) -> Text {
-  plan(on_rack, on_deck, "left", "top")
-}
-
-// Ann books 12 trays, and records that they began to proof at this minute.
-fn proofing_batch(plan_json: Str, began: Int) -> Text {
-  id = book(person("ann"), 12, plan_json).text_at("id")
-  expect outcome(step(person("ann"), id, "start_proof", began)) == "200"
-  id
-}
-
 // A preview of the next four hours, for the recipe's minimum.
 fn look() -> Ask {
   Ask { proof_minutes: none, from: none, until: at(240), preview: true }
@@ -409,11 +375,11 @@ fn expect_found(id: Str, ask: Ask, expected: Str) {
 }
 
 test "a search brings forward the rack of dough that began to rise early" {
-  in_small_kitchen(() => {
-    id = proofing_batch(left_top((120, 180), (180, 220)), began: 0)
+  in_kitchen(small_kitchen, () => {
+    id = anns_batch(12, left_top((120, 180), (180, 220)), steps_at: [0])
     expect_found(id, Ask { ..look(), from: at(50) }, left_top((0, 30), (50, 90)))
     expect_found(id, Ask { ..look(), prefer: "latest" }, left_top((0, 30), (85, 125)))
-    expected = left_top((0, 60), (60, 100))
+    expected = usual_plan()
     expect_found(id, Ask { ..look(), proof_minutes: 60, preview: false }, expected)
     history = person("ann").get("/batches/{id}/history")
     expect history.int_at("items.size") == 3 and history.text_at("items.2.event") == "rescheduled"
@@ -422,8 +388,8 @@ test "a search brings forward the rack of dough that began to rise early" {
 }
 
 test "dough that's ready before its booking begins gets this minute on its rack, if that's free" {
-  in_small_kitchen(() => {
-    id = proofing_batch(left_top((40, 100), (100, 140)), began: -40)
+  in_kitchen(small_kitchen, () => {
+    id = anns_batch(12, left_top((40, 100), (100, 140)), steps_at: [-40])
     expect_found(id, Ask { ..look(), from: at(5) }, left_top((0, 1), (5, 45)))
     expect outcome(book(person("bo"), 12, left_top((0, 30), (30, 40)))) == "201"
     expect_found(id, Ask { ..look(), from: at(5) }, left_top((40, 41), (41, 81)))
@@ -431,8 +397,8 @@ test "dough that's ready before its booking begins gets this minute on its rack,
 }
 
 test "a search lengthens a rack's booking until the dough is ready, so nobody takes its place" {
-  in_small_kitchen(() => {
-    id = proofing_batch(left_top((0, 60), (60, 100)), began: 0)
+  in_kitchen(small_kitchen, () => {
+    id = anns_batch(12, usual_plan(), steps_at: [0])
     ask = Ask { ..look(), preview: false }
     expect_found(id, ask, left_top((0, 30), (30, 70)))
     expect_found(id, Ask { ..ask, proof_minutes: 80 }, left_top((0, 80), (80, 120)))
@@ -441,8 +407,8 @@ test "a search lengthens a rack's booking until the dough is ready, so nobody ta
 }
 
 test "a rack's booking is only lengthened if there's room for all of the added time" {
-  in_small_kitchen(() => {
-    id = proofing_batch(left_top((0, 30), (30, 70)), began: 0)
+  in_kitchen(small_kitchen, () => {
+    id = anns_batch(12, left_top((0, 30), (30, 70)), steps_at: [0])
     expect outcome(book(person("bo"), 12, left_top((50, 80), (130, 140)))) == "201"
     expect_found(id, Ask { ..look(), proof_minutes: 50 }, left_top((0, 50), (50, 90)))
     expect_found(id, Ask { ..look(), proof_minutes: 51 }, left_top((0, 30), (51, 91)))
@@ -450,21 +416,21 @@ test "a rack's booking is only lengthened if there's room for all of the added t
 }
 
 test "a rack's booking that's over is lengthened only for dough that isn't ready, and past minutes count" {
-  in_small_kitchen(() => {
-    id = proofing_batch(left_top((0, 30), (30, 70)), began: 0)
+  in_kitchen(small_kitchen, () => {
+    id = anns_batch(12, left_top((0, 30), (30, 70)), steps_at: [0])
     in_the_way = book(person("bo"), 12, left_top((30, 60), (70, 71))).text_at("id")
     move_clock(65m)
     longer = Ask { ..look(), proof_minutes: 80, preview: false }
     expect_found(id, longer, left_top((0, 30), (80, 120)))
-    expect outcome(scene.call_off(person("bo"), in_the_way)) == "200"
+    expect outcome(call_off(person("bo"), in_the_way)) == "200"
     expect_found(id, Ask { ..longer, proof_minutes: 65 }, left_top((0, 30), (66, 106)))
     expect_found(id, longer, left_top((0, 80), (80, 120)))
   })
 }
 
 test "when a search lengthens a rack's booking as another baker books that time, only one gets it" {
-  in_small_kitchen(() => {
-    id = proofing_batch(left_top((0, 30), (30, 40)), began: 0)
+  in_kitchen(small_kitchen, () => {
+    id = anns_batch(12, left_top((0, 30), (30, 40)), steps_at: [0])
     longer = Ask { ..look(), proof_minutes: 80, preview: false }
     answers = simulate(only: [], () => tasks.map_index(2, i => match i {
       0 => find_again(person("ann"), id, longer).text_at("plan.proof.end")
@@ -476,8 +442,8 @@ test "when a search lengthens a rack's booking as another baker books that time,
 }
 
 test "the latest bake leaves rising dough five minutes, or else it's the earliest" {
-  in_small_kitchen(() => {
-    (ann, id) = (person("ann"), proofing_batch(left_top((0, 60), (60, 100)), began: -50))
+  in_kitchen(small_kitchen, () => {
+    (ann, id) = (person("ann"), anns_batch(12, usual_plan(), steps_at: [-50]))
     latest = Ask { ..look(), prefer: "latest" }
     expect_found(id, latest, left_top((0, 35), (35, 75)))
     expect_found(id, Ask { ..latest, from: at(37) }, left_top((0, 37), (37, 77)))
@@ -489,8 +455,8 @@ test "the latest bake leaves rising dough five minutes, or else it's the earlies
 }
 
 test "the latest bake can still be started a few minutes into its booking" {
-  in_small_kitchen(() => {
-    (ann, id) = (person("ann"), proofing_batch(left_top((0, 60), (60, 100)), began: -50))
+  in_kitchen(small_kitchen, () => {
+    (ann, id) = (person("ann"), anns_batch(12, usual_plan(), steps_at: [-50]))
     expect outcome(step(ann, id, "end_proof")) == "200"
     booked = find_again(ann, id, Ask { ..look(), prefer: "latest", preview: false })
     move_clock(json.decode<Moment>(booked.json_at("plan.bake.start")) + 4m - Clock.now())
@@ -499,8 +465,8 @@ test "the latest bake can still be started a few minutes into its booking" {
 }
 
 test "the latest bake of dough that a lead has decided to bake is as late as was asked" {
-  in_small_kitchen(() => {
-    id = proofing_batch(left_top((0, 60), (60, 100)), began: -100)
+  in_kitchen(small_kitchen, () => {
+    id = anns_batch(12, usual_plan(), steps_at: [-100])
     expect outcome(rule_on(person("lea"), id, "bake")) == "200"
     expect_found(id, Ask { ..look(), prefer: "latest" }, left_top((0, 60), (200, 240)))
   })

@@ -2,27 +2,12 @@
 import json
 import tasks
 import server/scenarios { kill, move_clock, start }
-import ./main
 import ./scene {
-  at, book, call_off, capacity, limits, outcome, person, plan, recount, replan, rule_on, step,
+  anns_batch, at, book, call_off, capacity, in_kitchen, left_top, limits, outcome, person, plan,
+  recount, replan, rule_on, small_kitchen, step, usual_plan,
 }
 
 with scenarios
-
-fn left_top(on_rack: (Int, Int), on_deck: (Int, Int)) -> Text {
-  plan(on_rack, on_deck, "left", "top")
-}
-
-// The rack left holds 20 trays and the deck top holds 12. The scene gets the id of Ann's 6 trays.
-fn with_batch(scenario: fn(Str)) {
-  scenarios.run(main.main, settings: scene.tokens, () => {
-    lea = person("lea")
-    expect lea.put("/recipes/rye", limits(30, 90)).status() == 200
-    expect lea.put("/racks/left", capacity(20)).status() == 200
-    expect lea.put("/decks/top", capacity(12)).status() == 200
-    scenario(book(person("ann"), 6, left_top((0, 60), (60, 100))).text_at("id"))
-  })
-}
 
 fn shown(path: Str) -> Text { copy person("bo").get(path).body }
 
@@ -61,7 +46,8 @@ fn expect_refusal(who: Str, id: Str, trays: Int, expected: Str) {
 }
 
 test "a new number of trays shows on the batch, on its stations and in its history" {
-  with_batch(id => {
+  in_kitchen(small_kitchen, () => {
+    id = anns_batch(6, usual_plan())
     expect_recount("ann", id, 7, "planned")
     expect listed() == [[7], [7]]
     expect history(id) == ["ann booked", "ann trays_changed 6 to 7"]
@@ -70,7 +56,8 @@ test "a new number of trays shows on the batch, on its stations and in its histo
 }
 
 test "the same number adds no line, a lead may send one too, and both outlast a restart" {
-  with_batch(id => {
+  in_kitchen(small_kitchen, () => {
+    id = anns_batch(6, usual_plan())
     for (who, trays) in [("ann", 4), ("ann", 4), ("lea", 5)] {
       expect_recount(who, id, trays, "planned")
     }
@@ -86,7 +73,8 @@ test "the same number adds no line, a lead may send one too, and both outlast a 
 }
 
 test "another baker, a bad number and an unknown batch are refused" {
-  with_batch(id => {
+  in_kitchen(small_kitchen, () => {
+    id = anns_batch(6, usual_plan())
     for trays in [5, 6] { expect_refusal("bo", id, trays, "403 not_yours") }
     for body in [
       `{"trays": 0}`,
@@ -107,7 +95,8 @@ test "another baker, a bad number and an unknown batch are refused" {
 }
 
 test "rising dough keeps its plan and its limit, though its recipe has changed" {
-  with_batch(id => {
+  in_kitchen(small_kitchen, () => {
+    id = anns_batch(6, usual_plan())
     ann = person("ann")
     expect step(ann, id, "start_proof", -20).text_at("bake_by") == at(70)
     expect outcome(person("lea").put("/recipes/rye", limits(10, 15))) == "200"
@@ -119,7 +108,8 @@ test "rising dough keeps its plan and its limit, though its recipe has changed" 
 }
 
 test "held dough keeps its trays until it's sent to be reworked, and its next plan uses the new" {
-  with_batch(id => {
+  in_kitchen(small_kitchen, () => {
+    id = anns_batch(6, usual_plan())
     expect step(person("ann"), id, "start_proof", -100).text_at("status") == "held"
     for trays in [5, 6] {
       for who in ["ann", "lea"] { expect_refusal(who, id, trays, "409 overproofed") }
@@ -135,7 +125,8 @@ test "held dough keeps its trays until it's sent to be reworked, and its next pl
 }
 
 test "it's too late once a batch is in the oven or over, even for the same number" {
-  with_batch(id => {
+  in_kitchen(small_kitchen, () => {
+    id = anns_batch(6, usual_plan())
     ann = person("ann")
     _ = step(ann, id, "start_proof", -50)
     _ = step(ann, id, "end_proof")
@@ -157,7 +148,8 @@ test "it's too late once a batch is in the oven or over, even for the same numbe
 }
 
 test "a search goes by the new number" {
-  with_batch(id => {
+  in_kitchen(small_kitchen, () => {
+    id = anns_batch(6, usual_plan())
     expect outcome(person("lea").put("/decks/small", capacity(4))) == "200"
     find = json.object()
       .put("from", at(5))
@@ -173,7 +165,8 @@ test "a search goes by the new number" {
 }
 
 test "more trays have to fit on both stations, beside what others have booked" {
-  with_batch(id => {
+  in_kitchen(small_kitchen, () => {
+    id = anns_batch(6, usual_plan())
     bo = person("bo")
     expect_refusal("ann", id, 13, "409 deck_full")
     expect outcome(book(bo, 4, left_top((60, 99), (99, 130)))) == "201"
@@ -187,7 +180,8 @@ test "more trays have to fit on both stations, beside what others have booked" {
 }
 
 test "bookings that began long ago take more trays, if all of their minutes have room" {
-  with_batch(id => {
+  in_kitchen(small_kitchen, () => {
+    id = anns_batch(6, usual_plan())
     expect outcome(book(person("bo"), 12, left_top((0, 30), (30, 60)))) == "201"  // It stays open.
     move_clock(40m)
     expect_recount("ann", id, 8, "planned")
@@ -198,7 +192,8 @@ test "bookings that began long ago take more trays, if all of their minutes have
 }
 
 test "fewer trays need no room, and nor does a stage that has ended" {
-  with_batch(id => {
+  in_kitchen(small_kitchen, () => {
+    id = anns_batch(6, usual_plan())
     ann = person("ann")
     _ = step(ann, id, "start_proof", 0)
     move_clock(70m)
@@ -212,19 +207,21 @@ test "fewer trays need no room, and nor does a stage that has ended" {
 }
 
 test "approved dough can change its trays, and reworked dough only needs room once it's planned" {
-  with_batch(id => {
+  in_kitchen(small_kitchen, () => {
+    id = anns_batch(6, usual_plan())
     (ann, lea) = (person("ann"), person("lea"))
     _ = step(ann, id, "start_proof", -100)
     expect outcome(rule_on(lea, id, "bake")) == "200"
     expect_recount("ann", id, 7, "proofing")
     expect outcome(rule_on(lea, id, "rework")) == "200"
     for trays in [100_000, 13] { expect_recount("ann", id, trays, "reworking") }
-    expect outcome(replan(ann, id, left_top((0, 60), (60, 100)))) == "409 deck_full"
+    expect outcome(replan(ann, id, usual_plan())) == "409 deck_full"
   })
 }
 
 test "a retry doesn't undo a later number, even if its first try changed nothing" {
-  with_batch(id => {
+  in_kitchen(small_kitchen, () => {
+    id = anns_batch(6, usual_plan())
     (ann, trays) = (person("ann").with_header("idempotency-key", "one"), each(6, 7))
     first = recount(ann, id, trays)
     expect_recount("lea", id, 8, "planned")
@@ -234,8 +231,9 @@ test "a retry doesn't undo a later number, even if its first try changed nothing
 }
 
 test "when two batches grow as a third is booked and their deck shrinks, only one gets the room" {
-  with_batch(id => {
-    (bo, lea, usual) = (person("bo"), person("lea"), left_top((0, 60), (60, 100)))
+  in_kitchen(small_kitchen, () => {
+    id = anns_batch(6, usual_plan())
+    (bo, lea, usual) = (person("bo"), person("lea"), usual_plan())
     other = book(bo, 3, usual).text_at("id")
     outcomes = simulate(only: [], () => tasks.map_index(4, i => outcome(match i {
       0 => recount(person("ann"), id, 8)
@@ -252,7 +250,8 @@ test "when two batches grow as a third is booked and their deck shrinks, only on
 }
 
 test "when a baker and a lead send numbers at once, each line follows from the one before" {
-  with_batch(id => {
+  in_kitchen(small_kitchen, () => {
+    id = anns_batch(6, usual_plan())
     senders = [("ann", 7), ("lea", 8)]
     outcomes = simulate(only: [], () => tasks.map_index(2, i => {
       outcome(recount(person(senders[i].0), id, senders[i].1))
@@ -270,7 +269,8 @@ test "when a baker and a lead send numbers at once, each line follows from the o
 
 test "whatever fails, a new number is saved along with its line of history, or not at all" {
   set_time_limit(5m)
-  with_batch(id => {
+  in_kitchen(small_kitchen, () => {
+    id = anns_batch(6, usual_plan())
     reply = simulate(() => recount(person("ann"), id, 7))
     if listed() == [[7], [7]] {
       expect history(id) == ["ann booked", "ann trays_changed 6 to 7"]

@@ -1,24 +1,19 @@
 // Scenes in which a request has input that its route doesn't use.
 import server/scenarios { TestClient, anonymous }
-import ./main
-import ./scene { at, book, capacity, limits, outcome, person, plan, step }
+import ./scene {
+  anns_batch, at, capacity, in_kitchen, limits, outcome, person, plan, step, twin_kitchen,
+  with_server,
+}
 
 with scenarios
-
-// The scene is given the id of a batch that Ann has just booked.
-fn with_batch(scenario: fn(Str)) {
-  scenarios.run(main.main, settings: scene.tokens, () => {
-    scene.set_up_kitchen()
-    scenario(book(person("ann"), 6, plan((0, 60), (60, 100))).text_at("id"))
-  })
-}
 
 fn find() -> Text { "\"find\":\{\"bake_minutes\":40,\"until\":\"{at(240)}\"}" }
 
 fn new_batch(how: Str) -> Text { "\{\"recipe\":\"rye\",\"trays\":1,{how}}" }
 
 test "a preview, a time or a filter that a route doesn't have is refused, and not ignored" {
-  with_batch(id => {
+  in_kitchen(twin_kitchen, () => {
+    id = anns_batch(6, plan((0, 60), (60, 100)))
     ann = person("ann")
     for reply in [
       ann.post("/batches?preview=true", new_batch(find())),
@@ -79,7 +74,8 @@ fn everything(id: Str) -> List<Text> {
 
 // Runs a scene that's given a sample's path, and that has to change nothing.
 fn expect_no_change(sample: Sample, scenario: fn(Str)) {
-  with_batch(id => {
+  in_kitchen(twin_kitchen, () => {
+    id = anns_batch(6, plan((0, 60), (60, 100)))
     if sample.route.ends_with("decisions") { _ = step(person("ann"), id, "start_proof", -100) }
     station = if sample.route.starts_with("/decks") { "d1" } else { "r1" }
     path = sample.route.replace(":id", id).replace(":name", station)
@@ -93,7 +89,7 @@ fn expect_no_change(sample: Sample, scenario: fn(Str)) {
 }
 
 test "each route has a sample, so a new one has to pass the tests below" {
-  with_batch(_ => {
+  with_server(() => {
     served = scenarios.served_routes().filter(((_, route)) => route != "/healthz")
     expect Set.of(served) == Set.of(samples().map(sample => (sample.method, sample.route)))
   })
@@ -135,7 +131,8 @@ test "every write refuses a field that it doesn't use, in any object of its body
 }
 
 test "a cancel takes no body or an empty object, and no other" {
-  with_batch(id => {
+  in_kitchen(twin_kitchen, () => {
+    id = anns_batch(6, plan((0, 60), (60, 100)))
     for body in ["null", "[]", `""`, "0", " ", `{}{}`, `{"note":null}`, "preview=true"] {
       expect person("ann").post("/batches/{id}/cancel", body).status() == 400
       expect anonymous().post("/batches/{id}/cancel", body).status() == 401
@@ -146,7 +143,8 @@ test "a cancel takes no body or an empty object, and no other" {
 }
 
 test "a query name counts however it's written" {
-  with_batch(_ => {
+  in_kitchen(twin_kitchen, () => {
+    _ = anns_batch(6, plan((0, 60), (60, 100)))
     ann = person("ann")
     for query in ["preview", "preview=", "&preview=1", "%70review=1", "=1", "?", "%FF=1", "%=1"] {
       expect ann.post("/batches?{query}", new_batch(find())).status() == 400
