@@ -3,7 +3,7 @@ import tasks
 import server/scenarios { move_clock, power_loss, start, wait }
 import ./scene {
   Kitchen, anns_batch, at, book, call_off, capacity, in_kitchen, limits, outcome, person, plan,
-  replan, rule_on, step, twin_kitchen,
+  replan, rule_on, snapshot, step, twin_kitchen,
 }
 
 with scenarios
@@ -296,24 +296,12 @@ test "a time that couldn't be shown as RFC 3339 is refused" {
   })
 }
 
-// All that anyone can read about the kitchen and these batches.
-fn everything(ids: [Text]) -> List<Text> {
-  var paths: List<Text> = ["/recipes", "/racks", "/decks", "/batches", "/batches/held"]
-  paths += ["/racks/r1", "/racks/r2", "/decks/d1", "/decks/d2"]
-  paths += ids.map(id => "/batches/{id}/history")
-  paths.map(path => {
-    reply = person("bo").get(path)
-    expect reply.status() == 200
-    copy reply.body
-  })
-}
-
-fn expect_kept(reply: scenarios.Reply, id: Text) {
+fn expect_kept(reply: scenarios.Reply) {
   expect reply.status() < 300
-  confirmed = everything([id])
+  confirmed = snapshot()
   power_loss()
   start([])
-  expect everything([id]) == confirmed
+  expect snapshot() == confirmed
 }
 
 test "each kind of change outlasts a power failure just after it's confirmed" {
@@ -321,17 +309,17 @@ test "each kind of change outlasts a power failure just after it's confirmed" {
     (ann, lea) = (person("ann"), person("lea"))
     booked = book(ann, 4, plan((0, 60), (60, 90)))
     id = booked.text_at("id")
-    expect_kept(booked, id)
-    expect_kept(lea.put("/decks/d2", capacity(4)), id)
-    expect_kept(lea.put("/recipes/rye", limits(30, 80)), id)
-    expect_kept(step(ann, id, "start_proof", -100), id)
-    expect_kept(rule_on(lea, id, "bake"), id)
-    expect_kept(rule_on(lea, id, "rework"), id)
-    expect_kept(replan(ann, id, plan((5, 65), (65, 95), "r2", "d2")), id)
+    expect_kept(booked)
+    expect_kept(lea.put("/decks/d2", capacity(4)))
+    expect_kept(lea.put("/recipes/rye", limits(30, 80)))
+    expect_kept(step(ann, id, "start_proof", -100))
+    expect_kept(rule_on(lea, id, "bake"))
+    expect_kept(rule_on(lea, id, "rework"))
+    expect_kept(replan(ann, id, plan((5, 65), (65, 95), "r2", "d2")))
 
     // The room that it took is still taken.
     expect outcome(book(ann, 1, plan((5, 65), (65, 95), deck: "d2"))) == "409 deck_full"
-    expect_kept(call_off(ann, id), id)
+    expect_kept(call_off(ann, id))
   })
 }
 
@@ -517,7 +505,7 @@ fn expect_outcomes(id: Str, plans: [(Text, Str)]) {
 test "nobody can put off a bake that's under way, so its deck stays taken" {
   in_kitchen(quick_kitchen, () => {
     id = baking_batch()
-    before = everything([id])
+    before = snapshot()
     for name in ["ann", "lea"] {
       for sent in [plan((-4, -1), (1440, 1480)), plan((-4, -1), (10, 50), deck: "d2")] {
         refusal = replan(person(name), id, sent)
@@ -526,7 +514,7 @@ test "nobody can put off a bake that's under way, so its deck stays taken" {
       }
     }
 
-    expect everything([id]) == before
+    expect snapshot() == before
     expect ask_for_her_deck() == "409 deck_full"
   })
 }

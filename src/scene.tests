@@ -105,3 +105,23 @@ pub fn anns_batch(trays: Int, plan_json: Str, steps_at: [Int] = []) -> Text {
 
   id
 }
+
+// The body of a page that has to be there.
+pub fn shown(path: Str) -> Text {
+  reply = person("bo").get(path)
+  expect reply.status() == 200
+  copy reply.body
+}
+
+// One field of each item in a list.
+fn column(path: Str, field: Str) -> List<Text> {
+  json.parse(shown(path)).at("items").items().map(item => copy item.at(field).text())
+}
+
+// All that anyone can read about the kitchen, for comparing with what they could read earlier.
+pub fn snapshot() -> List<Text> {
+  var paths: List<Text> = ["/recipes", "/racks", "/decks", "/batches", "/batches/held"]
+  for list in ["/racks", "/decks"] { paths += column(list, "name").map(name => "{list}/{name}") }
+  for id in column("/batches", "id") { paths += ["/batches/{id}", "/batches/{id}/history"] }
+  paths.map(path => shown(path))
+}

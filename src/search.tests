@@ -4,7 +4,7 @@ import tasks
 import server/scenarios { Reply, TestClient, move_clock }
 import ./scene {
   Kitchen, anns_batch, at, book, call_off, capacity, in_kitchen, left_top, limits, outcome, person,
-  plan, replan, rule_on, small_kitchen, step, usual_plan,
+  plan, replan, rule_on, small_kitchen, snapshot, step, usual_plan,
 }
 
 with scenarios
@@ -202,15 +202,11 @@ fn find_again(baker: TestClient, id: Str, ask: Ask) -> Reply {
   replan(baker, id, "\{\"find\":{ask.json()}}")
 }
 
-fn batch_and_history(id: Str) -> List<Text> {
-  ["", "/history"].map(path => copy person("bo").get("/batches/{id}{path}").body)
-}
-
 test "a batch isn't in its own way, and keeps its plan unless a search books another" {
   in_kitchen(mixed_kitchen, () => {
     (ann, bo) = (person("ann"), person("bo"))
     id = book(ann, 12, hour_plan("right", clock(4, 30), "wide", clock(5, 30))).text_at("id")
-    before = batch_and_history(id)
+    before = snapshot()
     for preview in [false, true] {
       expect outcome(find_again(bo, id, Ask { preview })) == "403 not_yours"
       expect find_again(ann, "nothing", Ask { preview }).status() == 404
@@ -225,7 +221,7 @@ test "a batch isn't in its own way, and keeps its plan unless a search books ano
 
     expected = hour_plan("right", clock(4), "wide", clock(5))
     expect_preview(find_again(person("lea"), id, Ask { preview: true }), expected)
-    expect batch_and_history(id) == before
+    expect snapshot() == before
 
     moved = find_again(ann, id, Ask { until: at(clock(5, 40)) })
     expect moved.status() == 200 and moved.json_at("plan") == expected

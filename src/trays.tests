@@ -4,12 +4,10 @@ import tasks
 import server/scenarios { kill, move_clock, start }
 import ./scene {
   anns_batch, at, book, call_off, capacity, in_kitchen, left_top, limits, outcome, person, plan,
-  recount, replan, rule_on, small_kitchen, step, usual_plan,
+  recount, replan, rule_on, shown, small_kitchen, snapshot, step, usual_plan,
 }
 
 with scenarios
-
-fn shown(path: Str) -> Text { copy person("bo").get(path).body }
 
 // The trays of each booking on left, and then of each on top.
 fn listed() -> List<List<Int>> {
@@ -39,10 +37,9 @@ fn expect_recount(who: Str, id: Str, trays: Int, status: Str) {
 }
 
 fn expect_refusal(who: Str, id: Str, trays: Int, expected: Str) {
-  paths = ["/batches", "/batches/{id}/history", "/racks/left", "/decks/top"]
-  before = paths.map(path => shown(path))
+  before = snapshot()
   expect outcome(recount(person(who), id, trays)) == expected
-  expect paths.map(path => shown(path)) == before
+  expect snapshot() == before
 }
 
 test "a new number of trays shows on the batch, on its stations and in its history" {

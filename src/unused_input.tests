@@ -1,7 +1,7 @@
 // Scenes in which a request has input that its route doesn't use.
 import server/scenarios { TestClient, anonymous }
 import ./scene {
-  anns_batch, at, capacity, in_kitchen, limits, outcome, person, plan, step, twin_kitchen,
+  anns_batch, at, capacity, in_kitchen, limits, outcome, person, plan, snapshot, step, twin_kitchen,
   with_server,
 }
 
@@ -67,11 +67,6 @@ fn samples() -> List<Sample> {
   ]
 }
 
-fn everything(id: Str) -> List<Text> {
-  paths: List<Text> = ["/recipes", "/racks", "/decks", "/batches", "/batches/{id}/history"]
-  paths.map(path => copy person("bo").get(path).body)
-}
-
 // Runs a scene that's given a sample's path, and that has to change nothing.
 fn expect_no_change(sample: Sample, scenario: fn(Str)) {
   in_kitchen(twin_kitchen, () => {
@@ -79,9 +74,9 @@ fn expect_no_change(sample: Sample, scenario: fn(Str)) {
     if sample.route.ends_with("decisions") { _ = step(person("ann"), id, "start_proof", -100) }
     station = if sample.route.starts_with("/decks") { "d1" } else { "r1" }
     path = sample.route.replace(":id", id).replace(":name", station)
-    before = everything(id)
+    before = snapshot()
     scenario(path)
-    expect everything(id) == before
+    expect snapshot() == before
 
     // Nothing else was wrong with the request.
     expect person("lea").call(sample.method, path, sample.body).status() < 300
