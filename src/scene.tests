@@ -1,6 +1,6 @@
 // Helpers for the tests that run the real server on a simulated network, disk and clock.
 import json
-import server/scenarios { Reply, TestClient, as_user }
+import server/scenarios { Reply, TestClient, as_user, move_clock }
 import ./main
 
 // Lea and Max are leads, and Ann and Bo are bakers.
@@ -103,6 +103,21 @@ pub fn anns_batch(trays: Int, plan_json: Str, steps_at: [Int] = []) -> Text {
     expect outcome(step(person("ann"), id, name, minute)) == "200"
   }
 
+  id
+}
+
+// In the twin kitchen, Ann starts to proof 4 trays at 09:00, so they have to go in by 10:30.
+pub fn start_rye() -> Text {
+  id = anns_batch(4, plan((0, 60), (60, 90)))
+  expect step(person("ann"), id, "start_proof", 0).text_at("bake_by") == at(90)
+  id
+}
+
+// Ann's rye left its rack at 10:00, and it's now 10:40.
+pub fn held_rye() -> Text {
+  id = start_rye()
+  move_clock(100m)
+  expect step(person("ann"), id, "end_proof", 60).text_at("status") == "held"
   id
 }
 
