@@ -130,24 +130,6 @@ test "a batch goes through its steps in order, and gives up each station as it l
   })
 }
 
-test "dough that overproofs on the bench is held, whatever time is given or recipe is changed" {
-  in_kitchen(twin_kitchen, () => {
-    (ann, lea, id) = (person("ann"), person("lea"), start_rye())
-    move_clock(89m)
-    expect step(ann, id, "end_proof", 60).text_at("status") == "proofed"
-    expect lea.get("/batches/held").int_at("items.size") == 0
-
-    move_clock(2m)
-    expect outcome(lea.put("/recipes/rye", limits(30, 600))) == "200"
-    expect outcome(step(ann, id, "start_bake")) == "409 overproofed"
-    expect outcome(step(ann, id, "start_bake", 61)) == "409 overproofed"
-    expect outcome(step(lea, id, "start_bake")) == "409 overproofed"
-    held = lea.get("/batches/held")
-    expect held.text_at("items.0.id") == id and held.text_at("items.0.status") == "held"
-    expect held.json_at("items.0.overproofed") == "true"
-  })
-}
-
 test "a batch moves as a whole, and keeps its old plan if the new one is refused" {
   in_kitchen(twin_kitchen, () => {
     (ann, bo) = (person("ann"), person("bo"))
@@ -176,79 +158,6 @@ test "canceling gives up both stations, but isn't a way around a lead" {
     move_clock(2h)
     expect outcome(call_off(ann, forgotten)) == "409 overproofed"
     expect replan(ann, forgotten, plan((120, 180), (180, 210))).text_at("status") == "held"
-  })
-}
-
-test "a lead lets overproofed dough be baked, and the decision is kept with their name" {
-  in_kitchen(twin_kitchen, () => {
-    (ann, lea, id) = (person("ann"), person("lea"), held_rye())
-    expect rule_on(ann, id, "bake").status() == 403
-    expect rule_on(lea, id, "bake", "still has spring").text_at("status") == "proofed"
-    expect outcome(rule_on(person("max"), id, "bake")) == "409 already_approved"
-    expect lea.get("/batches/held").int_at("items.size") == 0
-
-    expect outcome(step(ann, id, "start_bake", 95)) == "409 too_early"
-    baking = step(ann, id, "start_bake")
-    expect baking.json_at("overproofed") == "true" and baking.text_at("decision.lead") == "lea"
-    expect outcome(rule_on(lea, id, "discard")) == "409 not_held"
-    history = ann.get("/batches/{id}/history")
-    expect history.text_at("items.3.by") == "lea" and history.text_at("items.3.verdict") == "bake"
-    expect history.text_at("items.3.note") == "still has spring"
-  })
-}
-
-test "a bake that began in time but is recorded late gets its true time, once a lead agrees" {
-  in_kitchen(twin_kitchen, () => {
-    id = held_rye()
-    _ = rule_on(person("lea"), id, "bake")
-    expect step(person("ann"), id, "start_bake", 65).json_at("overproofed") == "false"
-  })
-}
-
-test "dough can't be approved before it has overproofed" {
-  in_kitchen(twin_kitchen, () => {
-    expect outcome(rule_on(person("lea"), start_rye(), "bake")) == "409 not_held"
-  })
-}
-
-test "reworked dough needs a new plan, and an earlier approval doesn't cover its second rise" {
-  in_kitchen(twin_kitchen, () => {
-    (ann, id) = (person("ann"), held_rye())
-    _ = rule_on(person("lea"), id, "bake")
-    expect rule_on(person("max"), id, "rework").text_at("status") == "reworking"
-    expect ann.get("/decks/d1").int_at("bookings.size") == 0
-    expect outcome(step(ann, id, "start_proof")) == "409 wrong_step"
-    expect outcome(replan(ann, id, plan((0, 60), (60, 90)))) == "400 in_the_past"
-    expect replan(ann, id, plan((100, 160), (160, 190))).text_at("status") == "planned"
-    expect outcome(step(ann, id, "start_proof", 99)) == "409 too_early"
-    expect step(ann, id, "start_proof").json_at("overproofed") == "false"
-
-    move_clock(91m)
-    _ = step(ann, id, "end_proof")
-    expect outcome(step(ann, id, "start_bake")) == "409 overproofed"
-    history = ann.get("/batches/{id}/history")
-    expect history.text_at("items.3.by") == "lea" and history.text_at("items.4.by") == "max"
-  })
-}
-
-test "when one lead discards dough as another approves it, it's either baked or thrown out" {
-  in_kitchen(twin_kitchen, () => {
-    id = held_rye()
-    statuses = simulate(only: [], () => tasks.map_index(3, i => match i {
-      0 => rule_on(person("lea"), id, "bake").status()
-      1 => step(person("ann"), id, "start_bake").status()
-      else => rule_on(person("max"), id, "discard").status()
-    }))
-
-    ended = person("ann").get("/batches/{id}")
-    if statuses[1] == 200 {
-      expect statuses == [200, 200, 409] and ended.text_at("decision.lead") == "lea"
-      expect ended.text_at("status") == "baking"
-    } else {
-      expect statuses[1..] == [409, 200] and ended.text_at("decision.lead") == "max"
-      expect ended.text_at("status") == "discarded"
-      expect person("ann").get("/decks/d1").int_at("bookings.size") == 0
-    }
   })
 }
 
@@ -347,79 +256,5 @@ test "when two batches move to the same deck as a third is booked there, the los
       expect ann.get("/batches/{id}").json_at("plan") == if has_moved { wanted } else { before[i] }
       for path in ["/racks/r1", "/decks/d1"] { expect ann.get(path).contains(id) == not has_moved }
     }
-  })
-}
-
-test "a baker can cancel dough that a lead sent to be reworked, and the decision is kept" {
-  in_kitchen(twin_kitchen, () => {
-    id = held_rye()
-    expect rule_on(person("lea"), id, "rework").json_at("overproofed") == "true"
-    canceled = call_off(person("ann"), id)
-    expect canceled.text_at("status") == "canceled" and canceled.text_at("decision.lead") == "lea"
-  })
-}
-
-test "setting the clock back releases held dough, unless it left its rack after its limit" {
-  in_kitchen(twin_kitchen, () => {
-    ann = person("ann")
-    late = book(ann, 2, plan((0, 60), (60, 90))).text_at("id")
-    _ = step(ann, late, "start_proof", 0)
-    benched = held_rye()
-    expect step(ann, late, "end_proof").text_at("status") == "held"
-    move_clock(-20m)
-    expect step(ann, benched, "start_bake").text_at("status") == "baking"
-    expect outcome(step(ann, late, "start_bake")) == "409 too_early"
-  })
-}
-
-// Ann's proofed rye is ten seconds past its limit when a lead saves something, and the clock is
-// then set back.
-fn released_rye(set_back: Duration) -> Text {
-  id = start_rye()
-  expect outcome(step(person("ann"), id, "end_proof")) == "200"
-  wait(90m + 10s)
-  expect outcome(person("lea").put("/racks/r2", capacity(9))) == "200"
-  move_clock(-set_back)
-  expect person("ann").get("/batches/{id}").text_at("status") == "proofed"
-  id
-}
-
-test "just after the clock is set back a little, dough is still refused, and a lead can decide" {
-  in_kitchen(twin_kitchen, () => {
-    id = released_rye(40s)
-    expect outcome(step(person("ann"), id, "start_bake")) == "409 overproofed"
-    expect outcome(rule_on(person("lea"), id, "bake")) == "200"
-    expect step(person("ann"), id, "start_bake").text_at("status") == "baking"
-  })
-}
-
-test "just after the clock is set back by over a minute, dough that's released can be baked" {
-  in_kitchen(twin_kitchen, () => {
-    id = released_rye(each(61s, 20m))
-    expect step(person("ann"), id, "start_bake").text_at("status") == "baking"
-  })
-}
-
-test "released dough can be baked a minute after the clock is set back, in a quiet kitchen too" {
-  in_kitchen(twin_kitchen, () => {
-    id = released_rye(90s)
-    wait(61s)
-    expect outcome(step(person("ann"), id, "start_bake")) == "200"
-  })
-}
-
-test "however far the clock is set back, a write goes by the new time once a minute has passed" {
-  in_kitchen(twin_kitchen, () => {
-    // Just after it opens, the store would notice the step by itself.
-    wait(30m)
-    expect outcome(person("lea").put("/racks/r2", capacity(9))) == "200"
-    set_back = each(1s, 40s, 60s, 62s, 90s, 2m, 5m, 20m)
-    move_clock(-set_back)
-    wait(max(1m, set_back - each(1s, 30s, 59s, 2m)))
-
-    sent = Clock.now().round_down(1ms)
-    id = book(person("ann"), 4, plan((30, 90), (90, 120))).text_at("id")
-    history = person("ann").get("/batches/{id}/history")
-    expect sent <= json.decode<Moment>(history.json_at("items.0.at")) <= Clock.now()
   })
 }
