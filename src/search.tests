@@ -32,6 +32,13 @@ data Ask {
   preview: Bool? = none,
 }
 
+fn soon() -> Ask { Ask { from: at(5), until: at(240) } }
+
+// A preview of the next four hours, for the recipe's minimum.
+fn look() -> Ask {
+  Ask { proof_minutes: none, from: none, until: at(240), preview: true }
+}
+
 fn Ask.json(self) -> Text {
   var body = json.object()
   if @bake_minutes is some(minutes) { body = body.put("bake_minutes", minutes) }
@@ -47,6 +54,10 @@ fn find_new(baker: TestClient, trays: Int, ask: Ask, recipe: Str = "rye") -> Rep
   baker.post("/batches", "\{\"recipe\":\"{recipe}\",\"trays\":{trays},\"find\":{ask.json()}}")
 }
 
+fn find_again(baker: TestClient, id: Str, ask: Ask) -> Reply {
+  replan(baker, id, "\{\"find\":{ask.json()}}")
+}
+
 // A plan of 60 minutes on a rack and 40 on a deck, which start at these times.
 fn hour_plan(rack: Str, proof_start: Int, deck: Str, bake_start: Int) -> Text {
   plan((proof_start, proof_start + 60), (bake_start, bake_start + 40), rack, deck)
@@ -54,6 +65,12 @@ fn hour_plan(rack: Str, proof_start: Int, deck: Str, bake_start: Int) -> Text {
 
 fn expect_preview(reply: Reply, expected: Str) {
   expect reply.status() == 200 and reply.body == "\{\"plan\":{expected}}"
+}
+
+fn expect_found(id: Str, ask: Ask, expected: Str) {
+  reply = find_again(person("ann"), id, ask)
+  expect outcome(reply) == "200"
+  expect reply.json_at("plan") == expected
 }
 
 fn count_batches() -> Int { person("bo").get("/batches").int_at("items.size") }
@@ -198,10 +215,6 @@ test "a preview leaves its idempotency key unused, and a repeated search books o
   })
 }
 
-fn find_again(baker: TestClient, id: Str, ask: Ask) -> Reply {
-  replan(baker, id, "\{\"find\":{ask.json()}}")
-}
-
 test "a batch isn't in its own way, and keeps its plan unless a search books another" {
   in_kitchen(mixed_kitchen, () => {
     (ann, bo) = (person("ann"), person("bo"))
@@ -254,8 +267,6 @@ test "a batch is moved by a whole plan or a search, and nothing else" {
     expect refusal.text_at("message") == "send a plan or find, but not both"
   })
 }
-
-fn soon() -> Ask { Ask { from: at(5), until: at(240) } }
 
 test "rising dough gets a bake within its limit, and its rack is cut to end there" {
   in_kitchen(mixed_kitchen, () => {
@@ -357,17 +368,6 @@ test "when two batches search for the one deck as a third is booked by search, e
 
     expect starts.sorted() == [5, 6, 7].map(hour => at(clock(hour)))
   })
-}
-
-// A preview of the next four hours, for the recipe's minimum.
-fn look() -> Ask {
-  Ask { proof_minutes: none, from: none, until: at(240), preview: true }
-}
-
-fn expect_found(id: Str, ask: Ask, expected: Str) {
-  reply = find_again(person("ann"), id, ask)
-  expect outcome(reply) == "200"
-  expect reply.json_at("plan") == expected
 }
 
 test "a search brings forward the rack of dough that began to rise early" {
