@@ -1,8 +1,9 @@
 // Scenes about booking a batch, moving it and canceling it.
 import tasks
-import server/scenarios { move_clock, power_loss, start, wait }
+import server/scenarios { move_clock, wait }
 import ./scene {
-  at, book, call_off, capacity, in_kitchen, outcome, person, plan, replan, start_rye, twin_kitchen,
+  at, book, call_off, capacity, count_batches, in_kitchen, left_top, outcome, person, plan, replan,
+  small_kitchen, start_rye, twin_kitchen, usual_plan, with_key,
 }
 
 with scenarios
@@ -150,5 +151,61 @@ test "when two batches move to the same deck as a third is booked there, the los
       expect ann.get("/batches/{id}").json_at("plan") == if has_moved { wanted } else { before[i] }
       for path in ["/racks/r1", "/decks/d1"] { expect ann.get(path).contains(id) == not has_moved }
     }
+  })
+}
+
+test "a refusal for room names the fullest moment, and the trays that it would have" {
+  in_kitchen(small_kitchen, () => {
+    expect outcome(book(person("bo"), 9, left_top((10, 40), (40, 50)))) == "201"
+    expect outcome(book(person("bo"), 10, left_top((30, 60), (100, 110)))) == "201"
+    full = book(person("ann"), 12, usual_plan())
+    expect outcome(full) == "409 rack_full"
+    expect full.text_at("message")
+      == "the rack holds 20 trays, and this would put 31 on it at {at(30)}"
+
+    lowered = person("lea").put("/racks/left", capacity(8))
+    expect outcome(lowered) == "409 already_booked"
+    expect lowered.text_at("message")
+      == "19 trays are booked at {at(30)}, so move some of them first"
+  })
+}
+
+test "times that are sent with an offset are booked and shown as the same moments in UTC" {
+  in_kitchen(small_kitchen, () => {
+    in_nepal = usual_plan()
+      .replace(at(0), "2027-03-01T14:45:00+05:45")
+      .replace(at(60), "2027-03-01T15:45:00+05:45")
+      .replace(at(100), "2027-03-01T16:25:00+05:45")
+    expect in_nepal.count("+05:45") == 4
+    booked = book(person("ann"), 12, in_nepal)
+    expect booked.status() == 201 and booked.json_at("plan") == usual_plan()
+    expect outcome(book(person("bo"), 12, usual_plan())) == "409 rack_full"
+  })
+}
+
+test "an idempotency key is for one request, and each baker has their own" {
+  in_kitchen(small_kitchen, () => {
+    hers = book(with_key("ann", "one"), 2, usual_plan())
+    expect hers.status() == 201
+    expect outcome(book(with_key("ann", "one"), 3, usual_plan())) == "409 key_reused"
+    his = book(with_key("bo", "one"), 2, usual_plan())
+    expect his.status() == 201 and his.text_at("baker") == "bo"
+    expect his.text_at("id") != hers.text_at("id") and count_batches() == 2
+  })
+}
+
+test "an idempotency key lasts a day" {
+  in_kitchen(small_kitchen, () => {
+    (ann, later) = (with_key("ann", "one"), left_top((3_000, 3_060), (3_060, 3_100)))
+    first = book(ann, 2, later)
+    expect first.status() == 201
+    wait(23h)
+    repeated = book(ann, 2, later)
+    expect repeated.status() == 201 and repeated.body == first.body
+
+    wait(3h)
+    second = book(ann, 2, later)
+    expect second.status() == 201 and second.text_at("id") != first.text_at("id")
+    expect count_batches() == 2
   })
 }

@@ -2,8 +2,8 @@
 import tasks
 import server/scenarios { move_clock }
 import ./scene {
-  call_off, held_rye, in_kitchen, limits, outcome, person, plan, replan, rule_on, start_rye, step,
-  twin_kitchen,
+  anns_batch, at, call_off, held_rye, in_kitchen, limits, outcome, person, plan, replan, rule_on,
+  small_kitchen, start_rye, step, twin_kitchen, usual_plan,
 }
 
 with scenarios
@@ -105,5 +105,31 @@ test "when one lead discards dough as another approves it, it's either baked or 
       expect ended.text_at("status") == "discarded"
       expect person("ann").get("/decks/d1").int_at("bookings.size") == 0
     }
+  })
+}
+
+test "held batches are listed in pages, with the one that's been held the longest first" {
+  in_kitchen(small_kitchen, () => {
+    ids = [-100, -120, -110].map(began => anns_batch(2, usual_plan(), steps_at: [began]))
+    first = person("lea").get("/batches/held?limit=2")
+    expect first.int_at("items.size") == 2
+    expect first.text_at("items.0.id") == ids[1] and first.text_at("items.0.bake_by") == at(-30)
+    expect first.text_at("items.1.id") == ids[2] and first.text_at("items.1.bake_by") == at(-20)
+
+    last = person("lea").get("/batches/held?limit=2&from={first.text_at("next")}")
+    expect last.int_at("items.size") == 1 and last.json_at("next") == "null"
+    expect last.text_at("items.0.id") == ids[0] and last.text_at("items.0.bake_by") == at(-10)
+  })
+}
+
+test "a note's limit is in bytes, and one that's just within it is kept whole" {
+  in_kitchen(small_kitchen, () => {
+    (lea, id, note) =
+      (person("lea"), anns_batch(2, usual_plan(), steps_at: [-100]), "é".repeat(1_000))
+    expect rule_on(lea, id, "bake", "{note}a").status() == 400
+    expect lea.get("/batches/{id}").text_at("status") == "held"
+    expect rule_on(lea, id, "bake", note).status() == 200
+    expect lea.get("/batches/{id}").text_at("decision.note") == note
+    expect lea.get("/batches/{id}/history").text_at("items.2.note") == note
   })
 }

@@ -4,8 +4,8 @@ import server/access_test { Customer }
 import server/request_search
 import server/scenarios { anonymous, start_command }
 import ./scene {
-  book, call_off, capacity, in_kitchen, limits, person, plan, recount, replan, rule_on, step,
-  twin_kitchen, with_server,
+  book, call_off, capacity, in_kitchen, limits, person, plan, recount, replan, rule_on,
+  small_kitchen, step, twin_kitchen, with_key, with_server,
 }
 
 with scenarios
@@ -46,6 +46,15 @@ test "a lead sets capacities, and a rack and a deck may share a name" {
   })
 }
 
+test "a station may have the longest name and the largest capacity, and no more" {
+  in_kitchen(small_kitchen, () => {
+    (lea, longest) = (person("lea"), "a".repeat(64))
+    expect lea.put("/racks/{longest}", capacity(100_000)).status() == 200
+    expect lea.put("/racks/{longest}", capacity(100_001)).status() == 400
+    expect lea.put("/racks/{longest}a", capacity(1)).status() == 400
+  })
+}
+
 test "a list comes in pages" {
   with_server(() => {
     for name in ["rye", "bagel", "spelt"] { _ = person("lea").put("/recipes/{name}", limits(1, 2)) }
@@ -53,6 +62,21 @@ test "a list comes in pages" {
     expect first.int_at("items.size") == 2 and first.text_at("items.0.name") == "bagel"
     second = person("ann").get("/recipes?limit=2&from={first.text_at("next")}")
     expect second.text_at("items.0.name") == "spelt" and second.json_at("next") == "null"
+  })
+}
+
+test "a page has 50 items, unless its limit asks for 1 to 200" {
+  in_kitchen(small_kitchen, () => {
+    lea = person("lea")
+    for number in 0..50 {
+      expect lea.put("/racks/r{number}", capacity(1)).status() == 200
+    }
+
+    usual = lea.get("/racks")
+    expect usual.int_at("items.size") == 50 and usual.json_at("next") != "null"
+    longest = lea.get("/racks?limit=200")
+    expect longest.int_at("items.size") == 51 and longest.json_at("next") == "null"
+    for limit in [0, 201] { expect lea.get("/racks?limit={limit}").status() == 400 }
   })
 }
 
@@ -71,7 +95,7 @@ test "the server won't start if two leads have one token, as a decision could ge
 }
 
 fn book_once(i: Int) -> scenarios.Reply {
-  book(person("ann").with_header("idempotency-key", "key-{i}"), 3, plan((0, 60), (60, 90)))
+  book(with_key("ann", "key-{i}"), 3, plan((0, 60), (60, 90)))
 }
 
 // The deck has room for two of these three.

@@ -13,6 +13,11 @@ pub fn person(name: Str) -> TestClient {
   as_user(name).with_header("authorization", "Bearer token-of-{name}-0123456789")
 }
 
+// Someone who sends this idempotency key with every request.
+pub fn with_key(name: Str, key: Str) -> TestClient {
+  person(name).with_header("idempotency-key", key)
+}
+
 pub fn limits(min_minutes: Int, max_minutes: Int) -> Text {
   "\{\"min_proof_minutes\":{min_minutes},\"max_proof_minutes\":{max_minutes}}"
 }
@@ -120,6 +125,8 @@ pub fn held_rye() -> Text {
   expect step(person("ann"), id, "end_proof", 60).text_at("status") == "held"
   id
 }
+
+pub fn count_batches() -> Int { person("bo").get("/batches").int_at("items.size") }
 
 // The body of a page that has to be there.
 pub fn shown(path: Str) -> Text {

@@ -3,8 +3,8 @@ import json
 import tasks
 import server/scenarios { Reply, TestClient, move_clock }
 import ./scene {
-  Kitchen, anns_batch, at, book, call_off, capacity, in_kitchen, left_top, limits, outcome, person,
-  plan, replan, rule_on, small_kitchen, snapshot, step, usual_plan,
+  Kitchen, anns_batch, at, book, call_off, capacity, count_batches, in_kitchen, left_top, limits,
+  outcome, person, plan, replan, rule_on, small_kitchen, snapshot, step, usual_plan, with_key,
 }
 
 with scenarios
@@ -72,8 +72,6 @@ fn expect_found(id: Str, ask: Ask, expected: Str) {
   expect outcome(reply) == "200"
   expect reply.json_at("plan") == expected
 }
-
-fn count_batches() -> Int { person("bo").get("/batches").int_at("items.size") }
 
 test "each search takes the earliest bake, on the smallest stations that have room" {
   in_kitchen(mixed_kitchen, () => {
@@ -207,7 +205,7 @@ test "a new batch takes a plan or a search, and nothing else" {
 
 test "a preview leaves its idempotency key unused, and a repeated search books once" {
   in_kitchen(mixed_kitchen, () => {
-    ann = person("ann").with_header("idempotency-key", "one")
+    ann = with_key("ann", "one")
     expect outcome(find_new(ann, 6, Ask { preview: true })) == "200"
     booked = find_new(ann, 6, Ask {})
     expect booked.status() == 201 and find_new(ann, 6, Ask {}).body == booked.body

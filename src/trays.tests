@@ -4,7 +4,7 @@ import tasks
 import server/scenarios { kill, move_clock, start }
 import ./scene {
   anns_batch, at, book, call_off, capacity, in_kitchen, left_top, limits, outcome, person, plan,
-  recount, replan, rule_on, shown, small_kitchen, snapshot, step, usual_plan,
+  recount, replan, rule_on, shown, small_kitchen, snapshot, step, usual_plan, with_key,
 }
 
 with scenarios
@@ -219,7 +219,7 @@ test "approved dough can change its trays, and reworked dough only needs room on
 test "a retry doesn't undo a later number, even if its first try changed nothing" {
   in_kitchen(small_kitchen, () => {
     id = anns_batch(6, usual_plan())
-    (ann, trays) = (person("ann").with_header("idempotency-key", "one"), each(6, 7))
+    (ann, trays) = (with_key("ann", "one"), each(6, 7))
     first = recount(ann, id, trays)
     expect_recount("lea", id, 8, "planned")
     expect first.status() == 200 and recount(ann, id, trays).body == first.body
