@@ -1,6 +1,5 @@
 // Times searches for proofing dough on the built server, when its rack has all the open bookings
 // that it may, and every other one starts in the time that a search adds.
-import exec
 import json
 import web
 import ./built { book, check, send }
@@ -13,11 +12,9 @@ fn search(api: web.Client, id: Str, began: Moment, proof_minutes: Int) {
     .put("until", "{began + 24h * 14}")
     .put("prefer", "latest")
   body = json.object().object("find", find).finish()
-  sent = Clock.monotonic()
-  check(send(api, "PUT", "/batches/{id}/plan", body) == 200, "a plan is found")
-  took = Clock.monotonic() - sent
-  Console.print("a search for {proof_minutes} minutes on the rack took {took}")
-  check(took < 1s, "a search is answered within a second")
+  built.time_search("a search for {proof_minutes} minutes on the rack", () => {
+    check(send(api, "PUT", "/batches/{id}/plan", body) == 200, "a plan is found")
+  })
 
   shown = json.parse(api.get("/batches/{id}").body)
   end = shown.at("plan").at("proof").at("end").text()
@@ -27,18 +24,16 @@ fn search(api: web.Client, id: Str, began: Moment, proof_minutes: Int) {
 fn main() {
   api = built.client()
   server = built.start()
-  _ = send(api, "PUT", "/recipes/rye", `{"min_proof_minutes":0,"max_proof_minutes":525600}`)
-  _ = send(api, "PUT", "/racks/busy", `{"capacity":2}`)
-  _ = send(api, "PUT", "/decks/busy", `{"capacity":2}`)
+  built.set_up(api, "busy", rack_trays: 2, deck_trays: 2)
   began = Clock.now().round_down(1s)
-  for i in 0..5_000 {
+  for i in 0..built.max_open_bookings {
     check(book(api, "busy", began + 1h + 2m * i, 1) == 201, "a batch fits")
   }
 
-  first = json.parse(api.get("/racks/busy").body).at("bookings").item(0).at("batch").text()
+  first = built.first_batch_on(api, "busy")
   step = json.object().put("step", "start_proof").put("at", "{began}").finish()
   check(send(api, "POST", "/batches/{first}/steps", step) == 200, "the dough starts early")
   search(api, first, began, proof_minutes: 30)      // This brings the booking forward.
   search(api, first, began, proof_minutes: 11_000)  // This lengthens it.
-  check(exec.stop(server, :term, 10s) is :exited(0), "the server stops cleanly")
+  built.stop(server)
 }

@@ -4,9 +4,7 @@ import exec
 import json
 import tasks
 import web
-import ./built { book, check, send, start }
-
-const max_open_bookings = 5_000
+import ./built { book, check, max_open_bookings, send }
 
 fn count_bookings(api: web.Client, path: Url) -> Int {
   json.parse(api.get(path).body).at("bookings").items().count()
@@ -14,11 +12,9 @@ fn count_bookings(api: web.Client, path: Url) -> Int {
 
 fn main() {
   api = built.client()
-  var server = start()
-  _ = send(api, "PUT", "/recipes/rye", `{"min_proof_minutes":0,"max_proof_minutes":525600}`)
+  var server = built.start()
   for station in ["small", "busy"] {
-    _ = send(api, "PUT", "/racks/{station}", `{"capacity":100000}`)
-    _ = send(api, "PUT", "/decks/{station}", `{"capacity":10}`)
+    built.set_up(api, station, rack_trays: 100_000, deck_trays: 10)
   }
 
   soon = Clock.now() + 1h
@@ -31,15 +27,16 @@ fn main() {
     check(book(api, "busy", soon + 1m * i, 1) == 201, "a station takes its quota of bookings")
   }
 
-  began = Clock.monotonic()
-  check(book(api, "busy", soon, max_open_bookings) == 201, "the longest search ends")
-  check(send(api, "PUT", "/decks/busy", `{"capacity":2}`) == 200, "a busy deck can shrink")
-  Console.print("the two slowest changes took {Clock.monotonic() - began}")
+  _ = built.timed("the two slowest changes", () => {
+    check(book(api, "busy", soon, max_open_bookings) == 201, "the longest search ends")
+    check(send(api, "PUT", "/decks/busy", `{"capacity":2}`) == 200, "a busy deck can shrink")
+  })
+
   check(book(api, "busy", soon, 1) == 409, "a booking over the quota is refused")
 
   _ = exec.stop(server, :kill, 0s)
-  server = start()
+  server = built.start()
   check(count_bookings(api, "/racks/small") == 10, "the losers of the race have no rack")
   check(count_bookings(api, "/decks/busy") == max_open_bookings, "bookings outlast a kill")
-  check(exec.stop(server, :term, 10s) is :exited(0), "the server stops cleanly")
+  built.stop(server)
 }
