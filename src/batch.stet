@@ -75,7 +75,7 @@ pub proof fn both_stages_or_neither(dough: Batch) {
   }
 }
 
-// The booking that the batch holds on this kind of station. It's given up when its stage ends.
+// The booking that the batch has on this kind of station. It's given up when its stage ends.
 pub fn Batch.booking(self, kind: Kind) -> Booking? {
   claim result == @open_booking(kind)
 
@@ -88,18 +88,18 @@ pub fn Batch.booking(self, kind: Kind) -> Booking? {
   if is_needed { @plan.booking(kind) } else { none }
 }
 
-// That booking, unless the batch already held it when it was `was`.
+// That booking, unless the batch already had it when it was `was`.
 pub fn Batch.new_booking(self, was: Batch?, kind: Kind) -> Booking? {
   booking = try @booking(kind)
-  if @time_held(was, kind) == booking.window { none } else { booking }
+  if @own_time(was, kind) == booking.window { none } else { booking }
 }
 
 // The time that these trays already had on that booking's station, when the batch was `was`.
-pub fn Batch.time_held(self, was: Batch?, kind: Kind) -> Window? {
+pub fn Batch.own_time(self, was: Batch?, kind: Kind) -> Window? {
   earlier = try was
-  held = try earlier.booking(kind)
-  had_room = held.station == @plan.booking(kind).station and earlier.trays >= @trays
-  if had_room { held.window } else { none }
+  own = try earlier.booking(kind)
+  had_room = own.station == @plan.booking(kind).station and earlier.trays >= @trays
+  if had_room { own.window } else { none }
 }
 
 // The rise that's going on now, if there is one.
@@ -236,16 +236,16 @@ pub spec fn Batch.may_move_to(self, plan: Plan, now: Moment, recipe: Recipe) -> 
 }
 
 spec fn Batch.leaves_dough(self, kind: Kind, wanted: Booking, now: Moment) -> Bool {
-  held = @plan.booking(kind)
-  is_put_off = not wanted.has_begun(now) and wanted.window.start > held.window.start
-  @is_under_way(kind) and wanted != held and (wanted.has_ended(now) or is_put_off)
+  own = @plan.booking(kind)
+  is_put_off = not wanted.has_begun(now) and wanted.window.start > own.window.start
+  @is_under_way(kind) and wanted != own and (wanted.has_ended(now) or is_put_off)
 }
 
 spec fn Batch.may_start(self, kind: Kind, wanted: Booking, now: Moment) -> Bool {
   wanted.starts_in_time(now)
-    or (@open_booking(kind) is some(held)
-      and held.station == wanted.station
-      and held.window.start == wanted.window.start)
+    or (@open_booking(kind) is some(own)
+      and own.station == wanted.station
+      and own.window.start == wanted.window.start)
 }
 
 // Replaces the plan. Whether its stations have room is for the caller to check.

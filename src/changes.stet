@@ -25,10 +25,10 @@ pub fn new_rise_takes_limit(was: Batch?, row: Batch, recipe: Recipe?) -> Bool {
 // starts by now or by when the old one did. All of the current millisecond counts as now.
 pub fn keeps_its_room(was: Batch?, row: Batch, kind: Kind, now: Moment) -> Bool {
   earlier = was else return true
-  (held, wanted) = (earlier.plan.booking(kind), row.plan.booking(kind))
-  if not earlier.is_under_way(kind) or wanted == held { return true }
+  (own, wanted) = (earlier.plan.booking(kind), row.plan.booking(kind))
+  if not earlier.is_under_way(kind) or wanted == own { return true }
   (start, end) = (wanted.window.start, wanted.window.end)
-  end - now >= 1ms and (start - now < 1ms or start <= held.window.start)
+  end - now >= 1ms and (start - now < 1ms or start <= own.window.start)
 }
 
 // Until the dough is in the oven, all of its times may be dropped along with its rise. So a batch

@@ -1,6 +1,6 @@
 // When a station is too full. A search asks about every minute of two weeks, so this is worked out
 // once, and each question is then a binary search.
-import ./schedule { Hold, Window }
+import ./schedule { Load, Window }
 
 // A moment when some trays arrive on a station, or leave it if `change` is negative.
 data Edge { at: Moment, change: Int }
@@ -15,14 +15,14 @@ spec fn are_in_order(edges: [Edge]) -> Bool {
   every j in 0..edges.size, i in 0..j { edges[i].at <= edges[j].at }
 }
 
-fn edges_in_order(holds: [Hold]) -> List<Edge> {
+fn edges_in_order(loads: [Load]) -> List<Edge> {
   claim are_in_order(result) and result.sum(edge => edge.change) == 0
-  claim every at: Moment { level(result, at) == schedule.total(holds, at) }
+  claim every at: Moment { level(result, at) == schedule.total(loads, at) }
 
   var edges = List<Edge>()
-  for hold in holds {
-    edges.push(Edge { at: hold.window.start, change: hold.trays })
-    edges.push(Edge { at: hold.window.end, change: -hold.trays })
+  for load in loads {
+    edges.push(Edge { at: load.window.start, change: load.trays })
+    edges.push(Edge { at: load.window.end, change: -load.trays })
   }
 
   edges.sort_by_int(edge => edge.at.micros())
@@ -52,10 +52,10 @@ pub type Crowding { limit: Int, stretches: List<Window> }
 
 pub spec fn Crowding.is_over(self, at: Moment) -> Bool { @limit < 0 or covers(@stretches, at) }
 
-pub fn Crowding.new(holds: [Hold], limit: Int) -> Crowding {
-  claim every at: Moment { result.is_over(at) == (schedule.total(holds, at) > limit) }
+pub fn Crowding.new(loads: [Load], limit: Int) -> Crowding {
+  claim every at: Moment { result.is_over(at) == (schedule.total(loads, at) > limit) }
 
-  edges = edges_in_order(holds)
+  edges = edges_in_order(loads)
   var stretches = List<Window>(), trays = 0
   for index, edge in edges {
     invariant every stretch in stretches { index > 0 and stretch.end <= edges[index - 1].at }

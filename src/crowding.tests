@@ -2,12 +2,12 @@ import ./schedule { Trays }
 
 fn second(n: Int) -> Moment { Moment.epoch() + 1s * n }
 
-fn hold(start: Int, end: Int, trays: Trays) -> Hold {
-  Hold { window: Window { start: second(start), end: second(end) }, trays }
+fn load(start: Int, end: Int, trays: Trays) -> Load {
+  Load { window: Window { start: second(start), end: second(end) }, trays }
 }
 
-test "holds only crowd a station where they overlap, and not where they touch" {
-  crowding = Crowding([hold(10, 20, 3), hold(0, 10, 4), hold(19, 30, 2)], 4)
+test "loads only crowd a station where they overlap, and not where they touch" {
+  crowding = Crowding([load(10, 20, 3), load(0, 10, 4), load(19, 30, 2)], 4)
   expect crowding.is_clear(second(-5), second(19)) and crowding.is_clear(second(20), second(99))
   expect not crowding.is_clear(second(0), second(19) + 1us)
   expect not crowding.is_clear(second(20) - 1us, second(99))
@@ -29,8 +29,8 @@ test "a station is clear just when counting second by second says so" (
     for at in start..start + seconds { trays_by_second[at] += trays }
   }
 
-  holds = drawn.map(((start, seconds, trays)) => hold(start, start + seconds, trays))
-  crowding = Crowding(holds, limit)
+  loads = drawn.map(((start, seconds, trays)) => load(start, start + seconds, trays))
+  crowding = Crowding(loads, limit)
   for from in 0..25 {
     for until in from..25 {
       is_clear = trays_by_second[from..until].all(trays => trays <= limit)

@@ -75,7 +75,7 @@ pub fn find_first_plan(
 spec fn fits_batch(state: State, tx: Tx, id: Str, wish: Wish, plan: Plan) -> Bool {
   dough = state.batches.row(id) else return false
   recipe = state.recipes.row(dough.recipe) else return false
-  (held, bake) = (dough.plan.rack, plan.deck.window.start)
+  (own, bake) = (dough.plan.rack, plan.deck.window.start)
   suits_status = match dough.progress {
     :planned | :reworking => wish.suits_proof(plan.rack.window, tx.now, recipe)
     :proofing(rise) => {
@@ -83,11 +83,11 @@ spec fn fits_batch(state: State, tx: Tx, id: Str, wish: Wish, plan: Plan) -> Boo
       (start, end) = rack_micros(state, dough, tx.now, ready)
       may_bake_at(dough, rise, bake)
         and bake.micros() >= ready
-        and (plan.rack.station, plan.rack.window.start.micros()) == (held.station, start)
+        and (plan.rack.station, plan.rack.window.start.micros()) == (own.station, start)
         and plan.rack.window.end.micros() == min(end, bake.micros())
     }
 
-    :proofed(rise, _) => may_bake_at(dough, rise, bake) and plan.rack == held
+    :proofed(rise, _) => may_bake_at(dough, rise, bake) and plan.rack == own
     :baking(_, _, _) | :baked(_, _, _, _) | :discarded | :canceled => false
   }
 
@@ -125,9 +125,9 @@ spec fn may_stay(state: State, dough: Batch, from_micros: Int, until_micros: Int
 // The start and end of proofing dough's rack booking once a search has brought it forward or
 // lengthened it, in the words of README.md.
 spec fn rack_micros(state: State, dough: Batch, now: Moment, ready: Int) -> (Int, Int) {
-  held = dough.plan.rack
-  as_it_is = (held.window.start.micros(), held.window.end.micros())
-  (start, end) = if not held.has_begun(now) {
+  own = dough.plan.rack
+  as_it_is = (own.window.start.micros(), own.window.end.micros())
+  (start, end) = if not own.has_begun(now) {
     (this_minute(now), max(ready, next_minute(now)))
   } else if as_it_is.1 < ready and ready - now.micros() >= 1_000 {
     (as_it_is.0, ready)
@@ -237,12 +237,12 @@ fn time_on_rack(state: State, tx: Tx, dough: Batch, ready: Moment) -> Window {
   claim result == dough.plan.rack.window
     or result.start.micros() - tx.now.micros() < 1_000 <= result.end.micros() - tx.now.micros()
 
-  Booking { station: name, window: held } = dough.plan.rack
+  Booking { station: name, window: own } = dough.plan.rack
   capacity = state.capacities.get(station_key(:rack, name)) else panic("a rack is never removed")
   crowding = state.crowding(:rack, name, capacity - dough.trays)
   needed = dough.plan.rack.time_needed(tx.now, ready)
-  rack = Vacancy { name, capacity, crowding, held }
-  if rack.has_room(needed) { needed } else { held }
+  rack = Vacancy { name, capacity, crowding, own }
+  if rack.has_room(needed) { needed } else { own }
 }
 
 // A search may keep a booking on its station, which relies on what was checked when it was made.
@@ -321,9 +321,9 @@ fn vacancy(state: State, id: Str, trays: Trays, kind: Kind, name: Name) -> Vacan
   }
 
   capacity = try state.capacities.get(station_key(kind, name))
-  own = state.batches.get(id)?.booking(kind)
-  held = if own?.station == name { own?.window } else { none }
-  others = state.count_open(kind, name) - if held is none { 0 } else { 1 }
+  booking = state.batches.get(id)?.booking(kind)
+  own = if booking?.station == name { booking?.window } else { none }
+  others = state.count_open(kind, name) - if own is none { 0 } else { 1 }
   if others >= max_open_bookings { return none }
-  Vacancy { name, capacity, crowding: state.crowding(kind, name, capacity - trays), held }
+  Vacancy { name, capacity, crowding: state.crowding(kind, name, capacity - trays), own }
 }

@@ -109,19 +109,19 @@ proof fn index_counts_all(
   }
 }
 
-fn State.holds(self, kind: Kind, name: Str) -> List<Hold> {
+fn State.loads(self, kind: Kind, name: Str) -> List<Load> {
   claim every at: Moment { schedule.total(result, at) == @booked(kind, name, at) }
 
   ids = @batches.all_with_key(it => it.station, station_key(kind, name)).keys()
-  var holds = List<Hold>()
+  var loads = List<Load>()
   for done, id in ids {
     invariant every at: Moment {
-      schedule.total(holds, at) == sum_under(@batches.contents(), ids[..done], kind, name, at)
+      schedule.total(loads, at) == sum_under(@batches.contents(), ids[..done], kind, name, at)
     }
 
-    holder = @batches.get(id) else panic("the index only has batches that exist")
-    booking = holder.booking(kind) else panic("the index only has batches that hold a booking")
-    holds.push(Hold { window: booking.window, trays: holder.trays })
+    dough = @batches.get(id) else panic("the index only has batches that exist")
+    booking = dough.booking(kind) else panic("the index only has batches that have a booking")
+    loads.push(Load { window: booking.window, trays: dough.trays })
   }
 
   prove every at: Moment {
@@ -130,7 +130,7 @@ fn State.holds(self, kind: Kind, name: Str) -> List<Hold> {
     others_add_nothing(@batches.contents(), ids, kind, name, at)
   }
 
-  holds
+  loads
 }
 
 // The trays that the batches with these ids have booked on a station at one moment.
@@ -174,30 +174,24 @@ pub fn State.peak(self, kind: Kind, name: Str, from: Moment, until: Moment?) -> 
     if from <= at and schedule.is_before(at, until) { @booked(kind, name, at) <= result.trays }
   }
 
-  schedule.peak(@holds(kind, name), from, until)
+  schedule.peak(@loads(kind, name), from, until)
 }
 
 pub fn State.crowding(self, kind: Kind, name: Str, limit: Int) -> Crowding {
   claim every at: Moment { result.is_over(at) == (@booked(kind, name, at) > limit) }
 
-  Crowding(@holds(kind, name), limit)
+  Crowding(@loads(kind, name), limit)
 }
 
-// A moment of a booking when its station has more than `capacity` trays. The time that was already
-// `held` is left out, since a capacity may have been lowered below what was booked in the past.
-pub fn State.find_excess(
-  self,
-  kind: Kind,
-  booking: Booking,
-  held: Window?,
-  capacity: Int,
-) -> Peak? {
+// A moment of a booking when its station has more than `capacity` trays. Its batch's `own` time
+// there is left out, since a capacity may have been lowered below what was booked in the past.
+pub fn State.find_excess(self, kind: Kind, booking: Booking, own: Window?, capacity: Int) -> Peak? {
   claim (result is none) == every at: Moment {
-    if booking.adds(at, held) { @booked(kind, booking.station, at) <= capacity }
+    if booking.adds(at, own) { @booked(kind, booking.station, at) <= capacity }
   }
 
   (name, start, end) = (booking.station, booking.window.start, booking.window.end)
-  skipped = held else return @peak_over(capacity, kind, name, start, end)
+  skipped = own else return @peak_over(capacity, kind, name, start, end)
   @peak_over(capacity, kind, name, start, min(end, skipped.start))
     else @peak_over(capacity, kind, name, max(start, skipped.end), end)
 }

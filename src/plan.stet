@@ -5,9 +5,9 @@ import ./schedule { Window }
 
 pub data Booking { station: Name, window: Window }
 
-// Whether a booking takes a moment that its batch didn't already hold on that station.
-pub spec fn Booking.adds(self, at: Moment, held: Window?) -> Bool {
-  @window.start <= at < @window.end and not (held is some(was) and was.start <= at < was.end)
+// Whether a booking takes a moment that its batch didn't already have on that station.
+pub spec fn Booking.adds(self, at: Moment, own: Window?) -> Bool {
+  @window.start <= at < @window.end and not (own is some(was) and was.start <= at < was.end)
 }
 
 // A batch's two stages. There's no way to write down just one of them.
@@ -45,9 +45,9 @@ pub spec fn Plan.suits(self, recipe: Recipe) -> Bool {
 // A booking may start this long ago, so that "now" on a baker's clock isn't refused.
 const grace = 5m
 
-// Fails if the booking starts in the past, unless it only changes the end of the one that's `held`.
-pub fn Booking.check_start(self, held: Booking?, now: Moment) {
-  if held is some(was) and was.station == @station and was.window.start == @window.start { return }
+// Fails if the booking starts in the past, unless it only changes the end of its batch's `own`.
+pub fn Booking.check_start(self, own: Booking?, now: Moment) {
+  if own is some(was) and was.station == @station and was.window.start == @window.start { return }
   error.check(
     @window.start >= now - grace,
     "a booking can't start in the past",
@@ -55,11 +55,11 @@ pub fn Booking.check_start(self, held: Booking?, now: Moment) {
   )
 }
 
-// Fails if this would put off `held`, the booking of a stage that's under way, or replace it with
+// Fails if this would put off `own`, the booking of a stage that's under way, or replace it with
 // one that's over.
-pub fn Booking.check_under_way(self, held: Booking, kind: Kind, now: Moment) {
-  if self == held { return }
-  is_put_off = is_to_come(@window.start, now) and @window.start > held.window.start
+pub fn Booking.check_under_way(self, own: Booking, kind: Kind, now: Moment) {
+  if self == own { return }
+  is_put_off = is_to_come(@window.start, now) and @window.start > own.window.start
   if is_put_off or not is_to_come(@window.end, now) {
     stage: Literal = if kind is :rack { "proof" } else { "bake" }
     fail error.conflict(

@@ -101,7 +101,7 @@ pub fn reschedule(edit state: State, tx: Tx, id: Str, plan: Plan) {
   spec earlier = changed
   changed.reschedule(plan, tx.now, recipe_of(state, changed))
   prove has_room_to_move(state, id, earlier, plan)
-    == (can_hold(state, id, changed, :rack) and can_hold(state, id, changed, :deck))
+    == (may_save(state, id, changed, :rack) and may_save(state, id, changed, :deck))
   save(edit state, tx, id, changed, :rescheduled(plan))
 }
 
@@ -139,7 +139,7 @@ pub fn record(edit state: State, tx: Tx, id: Str, step: Step, at: Moment) {
 // Whether each open booking of the batch `id` would have room with this many trays.
 spec fn has_room_to_grow(state: State, id: Str, dough: Batch, trays: Trays) -> Bool {
   every kind: Kind {
-    if dough.open_booking(kind) is some(held) { state.has_room_for(id, trays, kind, held) }
+    if dough.open_booking(kind) is some(own) { state.has_room_for(id, trays, kind, own) }
   }
 }
 
@@ -207,7 +207,7 @@ fn batch_to_change(state: State, tx: Tx, id: Str) -> Batch {
 }
 
 // Whether a batch needs no room on this kind of station beyond what it has, or else there's room.
-spec fn can_hold(state: State, id: Str, saved: Batch, kind: Kind) -> Bool {
+spec fn may_save(state: State, id: Str, saved: Batch, kind: Kind) -> Bool {
   wanted = saved.open_booking(kind) else return true
   (state.batches.row(id) is some(was)
       and was.open_booking(kind) == wanted
@@ -219,18 +219,18 @@ spec fn can_hold(state: State, id: Str, saved: Batch, kind: Kind) -> Bool {
 // so that a batch that moves doesn't compete with itself.
 fn save(edit state: State, tx: Tx, id: Str, saved: Batch, take event: Event) {
   claim succeeds
-    == (can_hold(old state, id, saved, :rack) and can_hold(old state, id, saved, :deck))
+    == (may_save(old state, id, saved, :rack) and may_save(old state, id, saved, :deck))
   claim identical(state.batches.row(id), some(saved))
   claim state.batches.differs_only_at((old state).batches, id)
 
   was = state.batches.get(id)
   state.batches.put(id, saved)
   if saved.new_booking(was, :rack) is some(booking) {
-    check_room(state, :rack, booking, saved.time_held(was, :rack))
+    check_room(state, :rack, booking, saved.own_time(was, :rack))
   }
 
   if saved.new_booking(was, :deck) is some(booking) {
-    check_room(state, :deck, booking, saved.time_held(was, :deck))
+    check_room(state, :deck, booking, saved.own_time(was, :deck))
   }
 
   number = state.history.count_under(id)
@@ -245,13 +245,13 @@ fn find_recipe(state: State, name: Str) -> Recipe {
   state.recipes.get(name) else fail error.bad_request("there's no such recipe", code: "no_recipe")
 }
 
-// Fails if there's no room for what a booking adds to the time `held`. `state` already counts it.
-fn check_room(state: State, kind: Kind, booking: Booking, held: Window?) {
+// Fails if there's no room for what a booking adds to its `own` time. `state` already counts it.
+fn check_room(state: State, kind: Kind, booking: Booking, own: Window?) {
   // Room that's free is only refused by the quota.
   claim if state.capacities.has(station_key(kind, booking.station))
       and state.open_bookings(kind, booking.station) <= max_open_bookings {
     succeeds == every at: Moment {
-      if booking.adds(at, held) {
+      if booking.adds(at, own) {
         state.booked(kind, booking.station, at) <= state.capacity(kind, booking.station)
       }
     }
@@ -266,7 +266,7 @@ fn check_room(state: State, kind: Kind, booking: Booking, held: Window?) {
     )
   }
 
-  if state.find_excess(kind, booking, held, capacity) is some(fullest) {
+  if state.find_excess(kind, booking, own, capacity) is some(fullest) {
     fail error.conflict(
       "the {kind} holds {capacity} trays, and this would put {fullest.trays} on it at {fullest.at}",
       code: "{kind}_full",

@@ -37,7 +37,7 @@ type Action =
   | cancel(dough: Int)
   | decide(dough: Int, verdict: Verdict)
 
-fn Dough.holds(self, stage: Int) -> Bool {
+fn Dough.has_booking(self, stage: Int) -> Bool {
   not @is_dropped and not @needs_plan and @times.size < 2 * (stage + 1)
 }
 
@@ -49,7 +49,7 @@ fn Model.trays_on(self, station: Int, tick: Int) -> Int {
   var total = 0
   for dough in @doughs {
     for stage, slot in dough.slots {
-      if dough.holds(stage) and slot.station == station and slot.start <= tick < slot.end {
+      if dough.has_booking(stage) and slot.station == station and slot.start <= tick < slot.end {
         total += dough.trays
       }
     }
@@ -91,10 +91,11 @@ fn Model.move(edit self, index: Int, slots: [Slot]) -> Bool {
   for stage, slot in slots {
     before = was.slots[stage]
     if not was.needs_plan and slot == before { continue }
-    if not was.needs_plan and not was.holds(stage) { return false }
+    if not was.needs_plan and not was.has_booking(stage) { return false }
     is_under_way = was.times.size == 2 * stage + 1
     if is_under_way and (slot.end <= @now or slot.start > max(@now, before.start)) { return false }
-    keeps_start = was.holds(stage) and slot.station == before.station and slot.start == before.start
+    keeps_start =
+      was.has_booking(stage) and slot.station == before.station and slot.start == before.start
     if (slot.start < @now and not keeps_start) or @overfills(unmoved, slot) { return false }
   }
 
@@ -168,14 +169,14 @@ fn Model.draw(self, edit rng: random.Rng) -> Action {
   if @doughs.is_empty() or rng.below(6) == 0 { return :add(1 + rng.below(3), [rack, deck]) }
   index = @doughs.size - 1 - rng.below(min(@doughs.size, 4))
   dough = @doughs[index]
-  held = dough.slots[0]
+  own = dough.slots[0]
   match rng.below(27) {
     0..=3 => :wait
     4 => :set_capacity(rng.below(4), 1 + rng.below(5))
     5 => :set_recipe(rng.below(3), 2 + rng.below(3))
     6 | 7 => :move(index, [rack, deck])
-    8 => :move(index, [held, deck])
-    9 => :move(index, [Slot { ..held, end: held.end + 1 }, deck])
+    8 => :move(index, [own, deck])
+    9 => :move(index, [Slot { ..own, end: own.end + 1 }, deck])
     10 => :cancel(index)
     11..=13 => :decide(index, Verdict.all[rng.below(3)])
     14 => :record(index, rng.below(4), @now + rng.below(2))
@@ -245,7 +246,7 @@ fn compare(state: State, ids: [Text], model: Model) {
     }
 
     for stage, slot in dough.slots {
-      expected = if dough.holds(stage) { some(booking_of(slot)) } else { none }
+      expected = if dough.has_booking(stage) { some(booking_of(slot)) } else { none }
       expect real.booking(kind_of(slot.station)) == expected
     }
   }

@@ -6,19 +6,19 @@ pub type Trays = Int where 1 <= it <= 100_000
 pub data Window { start: Moment, end: Moment } where start < end
 
 // Some trays on one station for a stretch of time.
-pub data Hold { window: Window, trays: Trays }
+pub data Load { window: Window, trays: Trays }
 
-pub spec fn share(hold: Hold, at: Moment) -> Int {
-  if hold.window.start <= at < hold.window.end { hold.trays } else { 0 }
+pub spec fn share(load: Load, at: Moment) -> Int {
+  if load.window.start <= at < load.window.end { load.trays } else { 0 }
 }
 
-pub spec fn total(holds: [Hold], at: Moment) -> Int { holds.sum(hold => share(hold, at)) }
+pub spec fn total(loads: [Load], at: Moment) -> Int { loads.sum(load => share(load, at)) }
 
-fn trays_at(holds: [Hold], at: Moment) -> Int {
-  claim result == total(holds, at)
+fn trays_at(loads: [Load], at: Moment) -> Int {
+  claim result == total(loads, at)
 
-  holds.sum(hold => if hold.window.start <= at and at < hold.window.end {
-    Int(hold.trays)
+  loads.sum(load => if load.window.start <= at and at < load.window.end {
+    Int(load.trays)
   } else {
     0
   })
@@ -27,34 +27,34 @@ fn trays_at(holds: [Hold], at: Moment) -> Int {
 pub data Peak { at: Moment, trays: Int }
 
 // Returns the fullest moment that's at or after `from`, and before `until` if there is one.
-pub fn peak(holds: [Hold], from: Moment, until: Moment?) -> Peak {
+pub fn peak(loads: [Load], from: Moment, until: Moment?) -> Peak {
   require is_before(from, until)
   claim from <= result.at and is_before(result.at, until)
-  claim result.trays == total(holds, result.at)
+  claim result.trays == total(loads, result.at)
   claim every at: Moment {
-    if from <= at and is_before(at, until) { total(holds, at) <= result.trays }
+    if from <= at and is_before(at, until) { total(loads, at) <= result.trays }
   }
 
-  // The total only goes up when a hold starts, so no other moment can be fuller than these.
-  var fullest = Peak { at: from, trays: trays_at(holds, from) }
-  for done, hold in holds {
-    invariant fullest.trays == total(holds, fullest.at) and fullest.trays >= total(holds, from)
+  // The total only goes up when a load starts, so no other moment can be fuller than these.
+  var fullest = Peak { at: from, trays: trays_at(loads, from) }
+  for done, load in loads {
+    invariant fullest.trays == total(loads, fullest.at) and fullest.trays >= total(loads, from)
     invariant every i in 0..done {
-      start = holds[i].window.start
-      if from < start and is_before(start, until) { total(holds, start) <= fullest.trays }
+      start = loads[i].window.start
+      if from < start and is_before(start, until) { total(loads, start) <= fullest.trays }
     }
 
-    at = hold.window.start
+    at = load.window.start
     if from < at and is_before(at, until) {
-      trays = trays_at(holds, at)
+      trays = trays_at(loads, at)
       if trays > fullest.trays { fullest = Peak { at, trays } }
     }
   }
 
   prove every at: Moment {
-    if from <= at and is_before(at, until) { total(holds, at) <= fullest.trays }
+    if from <= at and is_before(at, until) { total(loads, at) <= fullest.trays }
   } by {
-    fullest_at_a_start(holds, from, at)
+    fullest_at_a_start(loads, from, at)
   }
 
   fullest
@@ -67,22 +67,22 @@ pub fn is_before(at: Moment, until: Moment?) -> Bool {
   }
 }
 
-// The last moment up to `at` when a hold started, or `from` if none has started since.
-spec fn last_start(holds: [Hold], from: Moment, at: Moment) -> Moment {
+// The last moment up to `at` when a load started, or `from` if none has started since.
+spec fn last_start(loads: [Load], from: Moment, at: Moment) -> Moment {
   claim from <= result and (result <= at or result == from)
-  claim result == from or any hold in holds { hold.window.start == result }
-  claim every hold in holds {
-    if hold.window.start <= at { hold.window.start <= result }
+  claim result == from or any load in loads { load.window.start == result }
+  claim every load in loads {
+    if load.window.start <= at { load.window.start <= result }
   }
 
-  last = holds.last() else return from
-  earlier = last_start(holds[..holds.size - 1], from, at)
+  last = loads.last() else return from
+  earlier = last_start(loads[..loads.size - 1], from, at)
   if earlier < last.window.start <= at { last.window.start } else { earlier }
 }
 
-// Every hold that covers `at` also covers the last start before it.
-proof fn fullest_at_a_start(holds: [Hold], from: Moment, at: Moment) {
+// Every load that covers `at` also covers the last start before it.
+proof fn fullest_at_a_start(loads: [Load], from: Moment, at: Moment) {
   claim if from <= at {
-    total(holds, at) <= total(holds, last_start(holds, from, at))
+    total(loads, at) <= total(loads, last_start(loads, from, at))
   }
 }

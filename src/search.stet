@@ -54,14 +54,14 @@ spec fn has_time_to_spare(bake: Window, deadline: Moment?) -> Bool {
   if deadline is some(bake_by) { bake_by.micros() - bake.start.micros() >= 5 * 60_000_000 }
 }
 
-// The room that one station has for one batch, which may already have `held` some time on it.
-pub data Vacancy { name: Name, capacity: Capacity, crowding: Crowding, held: Window? }
+// The room that one station has for one batch, which may already have some time of its `own` there.
+pub data Vacancy { name: Name, capacity: Capacity, crowding: Crowding, own: Window? }
 
 // As with a plan that's sent by hand, only the time that's added needs room.
 pub spec fn Vacancy.fits(self, window: Window) -> Bool {
   every at: Moment {
     if window.start <= at < window.end and @crowding.is_over(at) {
-      @held is some(held) and held.start <= at < held.end
+      @own is some(own) and own.start <= at < own.end
     }
   }
 }
@@ -70,8 +70,8 @@ pub fn Vacancy.has_room(self, window: Window) -> Bool {
   claim result == @fits(window)
 
   Window { start, end } = window
-  held = @held else return @crowding.is_clear(start, end)
-  @crowding.is_clear(start, min(end, held.start)) and @crowding.is_clear(max(start, held.end), end)
+  own = @own else return @crowding.is_clear(start, end)
+  @crowding.is_clear(start, min(end, own.start)) and @crowding.is_clear(max(start, own.end), end)
 }
 
 pub spec fn any_fits(stations: [Vacancy], window: Window) -> Bool {

@@ -334,7 +334,7 @@ test "dough that began early on a full rack isn't baked before its rack's bookin
   })
 }
 
-test "a batch keeps room that it holds, even where a clock that's set back has overbooked it" {
+test "a batch keeps room that it has, even where a clock that's set back has overbooked it" {
   in_kitchen(mixed_kitchen, () => {
     (ann, id) = (person("ann"), anns_batch(6, usual_plan(), steps_at: [-20, 0]))
     move_clock(2h)

@@ -46,8 +46,8 @@ fn status_of(state: State, id: Str, now: Moment) -> Text {
 
 // A proofing batch's rack booking, brought forward or lengthened if there's room.
 fn stay_on_rack(state: State, dough: Batch, now: Moment, ready: Moment) -> Window {
-  Booking { station, window: held } = dough.plan.rack
-  var start = held.start, end = held.end
+  Booking { station, window: own } = dough.plan.rack
+  var start = own.start, end = own.end
   if start > now {
     start = now.round_down(1m)
     end = max(ready, (now + 1us).round_up(1m))
@@ -58,9 +58,9 @@ fn stay_on_rack(state: State, dough: Batch, now: Moment, ready: Moment) -> Windo
   // Every time in this test is a multiple of 20 seconds.
   var at = start
   while at < end {
-    if at < held.start or at >= held.end {
+    if at < own.start or at >= own.end {
       others = state.peak(:rack, station, at, at + 1us).trays
-      if others + dough.trays > size(state, :rack, dough.plan) { return held }
+      if others + dough.trays > size(state, :rack, dough.plan) { return own }
     }
 
     at += 20s
@@ -221,10 +221,10 @@ test "a search finds the first plan in order that would be accepted by hand" {
               seen.add("bench")
             }
 
-            if status == "proofing" and state.batches.get(id)?.plan.rack.window is some(held) {
+            if status == "proofing" and state.batches.get(id)?.plan.rack.window is some(own) {
               if plan.rack.window.start > now { seen.add("left_for_later") }
-              if plan.rack.window.start < held.start { seen.add("brought_forward") }
-              if held.start <= now and plan.rack.window.end > held.end { seen.add("lengthened") }
+              if plan.rack.window.start < own.start { seen.add("brought_forward") }
+              if own.start <= now and plan.rack.window.end > own.end { seen.add("lengthened") }
             }
 
             if request.wish.prefer is :latest

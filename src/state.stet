@@ -9,7 +9,7 @@ import ./changes
 import ./crowding { Crowding }
 import ./kitchen { Capacity, Kind, Recipe, station_key }
 import ./plan { Booking }
-import ./schedule { Hold, Peak, Window }
+import ./schedule { Load, Peak, Window }
 
 // A booking is only stored in its batch, so a station's schedule is found through `station`.
 pub data BatchIndexes {
@@ -38,11 +38,11 @@ pub State is store.Tables
 
 pub const database = saved_state.Database<State>.new()
 
-// Whether a batch's booking is within its station's capacity, apart from time that it already held.
+// Whether a batch's booking is within its station's capacity, apart from time that it already had.
 fn State.has_room(self, was: Batch?, saved: Batch, kind: Kind) -> Bool {
   booking = saved.new_booking(was, kind) else return true
   capacity = @capacities.get(station_key(kind, booking.station)) else return false
-  @find_excess(kind, booking, saved.time_held(was, kind), capacity) is none
+  @find_excess(kind, booking, saved.own_time(was, kind), capacity) is none
 }
 
 // Whether the batch's decision is one that a lead is making in this change.

@@ -84,7 +84,7 @@ test "no change overbooks a station, or removes a batch" {
   expect broken_rule(busy_kitchen(), "ann", state => state.batches.remove("a")) == rule
 }
 
-test "a batch needs room for the time that it adds, and not for what it already held" {
+test "a batch needs room for the time that it adds, and not for what it already had" {
   rule = "a batch is kept, and its new bookings fit their stations"
   var overfull = busy_kitchen()
   overfull.capacities.put(station_key(:deck, "d"), 3)
@@ -431,8 +431,8 @@ test "a stage that's under way isn't put off or given a booking that's over, but
   done = each(0..4)
   was = with_steps([-60, -30, -20][..done])
   is_under_way = done == if kind is :rack { 1 } else { 3 }
-  held = was.plan.booking(kind)
-  (start, end) = (held.window.start, held.window.end)
+  own = was.plan.booking(kind)
+  (start, end) = (own.window.start, own.window.end)
   for (from, until, keeps_room) in [
     (start, end + 1m, true),
     (start + 1m, end, false),
@@ -441,7 +441,7 @@ test "a stage that's under way isn't put off or given a booking that's over, but
     (minute(0) + 999us, end, true),
     (max(start + 1us, minute(0) + 1ms), end, false),
   ] {
-    wanted = Booking { ..held, window: Window { start: from, end: until } }
+    wanted = Booking { ..own, window: Window { start: from, end: until } }
     plan = if kind is :rack {
       Plan { ..was.plan, rack: wanted }
     } else {

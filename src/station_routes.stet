@@ -55,10 +55,10 @@ fn show(request: Request, kind: Kind, name: Str) -> ScheduleView {
   database.read(request, state => {
     capacity = error.found(state.capacities.get(key))
     var bookings = state.batches.all_with_key(it => it.station, key).map(row => {
-      holder = row.value()
-      booking = holder.booking(kind) else panic("the index only has batches that hold a booking")
+      dough = row.value()
+      booking = dough.booking(kind) else panic("the index only has batches that have a booking")
       Window { start, end } = booking.window
-      BookingView { batch: row.key(), baker: holder.baker, trays: holder.trays, start, end }
+      BookingView { batch: row.key(), baker: dough.baker, trays: dough.trays, start, end }
     })
 
     bookings.sort_by(booking => booking.start)
