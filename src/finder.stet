@@ -194,7 +194,7 @@ pub fn find_new_plan(state: State, tx: Tx, id: Str, wish: Wish) -> Plan? {
         and (ready - tx.now.micros() < 1_000 or ready <= found.rack.window.end.micros())
       none => every deck: Booking {
         if wish.suits_bake(deck.window, tx.now) and ready <= deck.window.start.micros() {
-          was.is_held(deck.window.start) or not state.has_room_for(id, was.trays, :deck, deck)
+          was.is_held(deck.window.start) or not state.could_book(id, was.trays, :deck, deck)
         }
       }
     }
@@ -280,7 +280,7 @@ fn vacancies(state: State, id: Str, trays: Trays, kind: Kind) -> List<Vacancy> {
   proved require has_trays(state, id, trays)
   claim every listed in result { is_true_of(state, id, trays, kind, listed) }
   claim every wanted: Booking {
-    if state.has_room_for(id, trays, kind, wanted) {
+    if state.could_book(id, trays, kind, wanted) {
       any listed in result { listed.name == wanted.station and listed.fits(wanted.window) }
     }
   }
@@ -290,7 +290,7 @@ fn vacancies(state: State, id: Str, trays: Trays, kind: Kind) -> List<Vacancy> {
   for done, (_, key) in keys {
     invariant every listed in found { is_true_of(state, id, trays, kind, listed) }
     invariant every wanted: Booking {
-      if state.has_room_for(id, trays, kind, wanted)
+      if state.could_book(id, trays, kind, wanted)
           and keys[..done].has(station_key(kind, wanted.station)) {
         any listed in found { listed.name == wanted.station and listed.fits(wanted.window) }
       }
@@ -306,7 +306,7 @@ fn vacancies(state: State, id: Str, trays: Trays, kind: Kind) -> List<Vacancy> {
 spec fn is_true_of(state: State, id: Str, trays: Trays, kind: Kind, listed: Vacancy) -> Bool {
   listed.capacity == state.capacity(kind, listed.name) and every window: Window {
     listed.fits(window)
-      == state.has_room_for(id, trays, kind, Booking { station: listed.name, window })
+      == state.could_book(id, trays, kind, Booking { station: listed.name, window })
   }
 }
 
@@ -316,7 +316,7 @@ fn vacancy(state: State, id: Str, trays: Trays, kind: Kind, name: Name) -> Vacan
     room.name == name and is_true_of(state, id, trays, kind, room)
   } else {
     every wanted: Booking {
-      if wanted.station == name { not state.has_room_for(id, trays, kind, wanted) }
+      if wanted.station == name { not state.could_book(id, trays, kind, wanted) }
     }
   }
 

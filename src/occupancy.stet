@@ -45,7 +45,7 @@ pub spec fn State.only_fills_free_room(self, before: State) -> Bool {
   }
 }
 
-spec fn has_room_now(row: Batch, kind: Kind, now: Moment) -> Bool {
+spec fn is_booked_now(row: Batch, kind: Kind, now: Moment) -> Bool {
   row.open_booking(kind) is some(booking) and booking.has_begun(now) and not booking.has_ended(now)
 }
 
@@ -54,15 +54,16 @@ pub spec fn State.frees_no_room_in_use(self, before: State, now: Moment) -> Bool
   every id: Text, kind: Kind {
     if before.batches.row(id) is some(was)
         and was.is_under_way(kind)
-        and has_room_now(was, kind, now) {
-      @batches.row(id) is some(row) and (has_room_now(row, kind, now) or not row.is_under_way(kind))
+        and is_booked_now(was, kind, now) {
+      @batches.row(id) is some(row)
+        and (is_booked_now(row, kind, now) or not row.is_under_way(kind))
     }
   }
 }
 
 // Whether the batch `id` could have this booking in place of any that it has. That takes a station
 // that was set up, a place in its quota, and room at each moment that it would make fuller.
-pub spec fn State.has_room_for(self, id: Str, trays: Int, kind: Kind, wanted: Booking) -> Bool {
+pub spec fn State.could_book(self, id: Str, trays: Int, kind: Kind, wanted: Booking) -> Bool {
   own = if @batches.row(id) is some(row) { bookings_on(row, kind, wanted.station) } else { 0 }
   @capacities.row(station_key(kind, wanted.station)) is not none
     and @open_bookings(kind, wanted.station) - own < 5_000

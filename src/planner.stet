@@ -41,8 +41,8 @@ spec fn may_add(state: State, tx: Tx, id: Str, recipe: Name, trays: Trays, plan:
     and plan.rack.starts_in_time(tx.now)
     and plan.is_in_order()
     and plan.suits(found)
-    and state.has_room_for(id, trays, :rack, plan.rack)
-    and state.has_room_for(id, trays, :deck, plan.deck)
+    and state.could_book(id, trays, :rack, plan.rack)
+    and state.could_book(id, trays, :deck, plan.deck)
 }
 
 // Books both stages of a new batch.
@@ -72,8 +72,8 @@ pub fn add_batch(edit state: State, tx: Tx, id: Str, recipe: Name, trays: Trays,
 spec fn has_room_to_move(state: State, id: Str, dough: Batch, plan: Plan) -> Bool {
   keeps_rack = dough.open_booking(:rack) == plan.rack or dough.time_of(:end_proof) is not none
   keeps_deck = dough.open_booking(:deck) == plan.deck
-  (keeps_rack or state.has_room_for(id, dough.trays, :rack, plan.rack))
-    and (keeps_deck or state.has_room_for(id, dough.trays, :deck, plan.deck))
+  (keeps_rack or state.could_book(id, dough.trays, :rack, plan.rack))
+    and (keeps_deck or state.could_book(id, dough.trays, :deck, plan.deck))
 }
 
 spec fn may_reschedule(state: State, tx: Tx, id: Str, plan: Plan) -> Bool {
@@ -139,7 +139,7 @@ pub fn record(edit state: State, tx: Tx, id: Str, step: Step, at: Moment) {
 // Whether each open booking of the batch `id` would have room with this many trays.
 spec fn has_room_to_grow(state: State, id: Str, dough: Batch, trays: Trays) -> Bool {
   every kind: Kind {
-    if dough.open_booking(kind) is some(own) { state.has_room_for(id, trays, kind, own) }
+    if dough.open_booking(kind) is some(own) { state.could_book(id, trays, kind, own) }
   }
 }
 
@@ -212,7 +212,7 @@ spec fn may_save(state: State, id: Str, saved: Batch, kind: Kind) -> Bool {
   (state.batches.row(id) is some(was)
       and was.open_booking(kind) == wanted
       and was.trays >= saved.trays)
-    or state.has_room_for(id, saved.trays, kind, wanted)
+    or state.could_book(id, saved.trays, kind, wanted)
 }
 
 // Every change to a batch ends here. Its new bookings are checked once it has replaced the old row,

@@ -39,7 +39,7 @@ pub State is store.Tables
 pub const database = saved_state.Database<State>.new()
 
 // Whether a batch's booking is within its station's capacity, apart from time that it already had.
-fn State.has_room(self, was: Batch?, saved: Batch, kind: Kind) -> Bool {
+fn State.adds_no_excess(self, was: Batch?, saved: Batch, kind: Kind) -> Bool {
   booking = saved.new_booking(was, kind) else return true
   capacity = @capacities.get(station_key(kind, booking.station)) else return false
   @find_excess(kind, booking, saved.own_time(was, kind), capacity) is none
@@ -73,7 +73,9 @@ pub State is saved_state.Stored {
     proved require kept_leads_set_capacities
 
     bookings_fit = batches.all_changes(before.batches, (_, was, saved) => {
-      saved is some(row) and after.has_room(was, row, :rack) and after.has_room(was, row, :deck)
+      saved is some(row)
+        and after.adds_no_excess(was, row, :rack)
+        and after.adds_no_excess(was, row, :deck)
     })
 
     kept_bookings_fit =
