@@ -1,6 +1,7 @@
 // A batch's two bookings, and what they have to meet apart from capacity.
 import error
 import ./kitchen { Kind, Name, Recipe }
+import ./present { is_to_come, just_after }
 import ./schedule { Window }
 
 pub data Booking { station: Name, window: Window }
@@ -73,14 +74,11 @@ pub fn Booking.check_under_way(self, own: Booking, kind: Kind, now: Moment) {
 // `ready`.
 pub fn Booking.time_needed(self, now: Moment, ready: Moment) -> Window {
   if is_to_come(@window.start, now) {
-    return Window { start: now.round_down(1m), end: max(ready, (now + 1ms).round_up(1m)) }
+    return Window { start: now.round_down(1m), end: max(ready, just_after(now).round_up(1m)) }
   }
 
   if is_to_come(ready, now) { Window { ..@window, end: max(@window.end, ready) } } else { @window }
 }
-
-// `now` is rounded down to the millisecond, and a baker's clock may not be.
-fn is_to_come(at: Moment, now: Moment) -> Bool { at - now >= 1ms }
 
 pub fn Plan.check_order(self) {
   error.check(

@@ -11,6 +11,7 @@ import ./batch {
 import ./changes
 import ./kitchen { Capacity, Kind, Name, Recipe, station_key }
 import ./plan { Booking, Plan, check_proof_times }
+import ./present { is_to_come }
 import ./schedule { Trays, Window }
 import ./search { Vacancy, Wish }
 import ./state { State }
@@ -129,8 +130,8 @@ pub fn record(edit state: State, tx: Tx, id: Str, step: Step, at: Moment) {
 
   claim state.batches.differs_only_at((old state).batches, id)
 
-  // A time in this same millisecond counts as now, so that no saved time is ahead of `tx.now`.
-  taken = if at - tx.now < 1ms { min(at, tx.now) } else { at }
+  // A time that counts as now is saved as `tx.now`, so that no saved time is ahead of that.
+  taken = if is_to_come(at, tx.now) { at } else { min(at, tx.now) }
   var changed = batch_to_change(state, tx, id)
   changed.record(step, taken, tx.now, recipe_of(state, changed))
   save(edit state, tx, id, changed, :recorded(step, taken))

@@ -2,6 +2,7 @@
 import ./crowding { Crowding }
 import ./kitchen { Capacity, Name, Recipe }
 import ./plan { Booking, Plan }
+import ./present { just_after }
 import ./schedule { Window }
 
 pub type BakeMinutes = Int where 1 <= it <= 1_440
@@ -120,8 +121,7 @@ fn window_at(minute: Int, minutes: Int) -> Window {
   }
 }
 
-// All of the millisecond that `now` begins counts as now.
-fn Wish.first_start(self, now: Moment) -> Int { first_minute_from(max(now + 1ms, @from)) }
+fn Wish.first_start(self, now: Moment) -> Int { first_minute_from(max(just_after(now), @from)) }
 
 fn Wish.last_bake_start(self) -> Int { minute_of(@until) - @bake_minutes }
 
