@@ -191,10 +191,9 @@ pub fn State.find_excess(self, kind: Kind, booking: Booking, own: Window?, capac
     if booking.adds(at, own) { @booked(kind, booking.station, at) <= capacity }
   }
 
-  (name, start, end) = (booking.station, booking.window.start, booking.window.end)
-  skipped = own else return @peak_over(capacity, kind, name, start, end)
-  @peak_over(capacity, kind, name, start, min(end, skipped.start))
-    else @peak_over(capacity, kind, name, max(start, skipped.end), end)
+  (earlier, later) = booking.window.added_to(own)
+  @peak_over(capacity, kind, booking.station, earlier.from, earlier.until)
+    else @peak_over(capacity, kind, booking.station, later.from, later.until)
 }
 
 fn State.peak_over(self, limit: Int, kind: Kind, name: Str, from: Moment, until: Moment) -> Peak? {

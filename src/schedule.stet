@@ -5,6 +5,19 @@ pub type Trays = Int where 1 <= it <= 100_000
 // A stretch of time that includes its start but not its end, so one may start as another ends.
 pub data Window { start: Moment, end: Moment } where start < end
 
+// Part of a Window. It's empty unless `from` is before `until`.
+pub data Part { from: Moment, until: Moment }
+
+// Only the time that a booking adds needs room. If its batch already has `own` on that station,
+// that's the part before `own` and the part after it.
+pub fn Window.added_to(self, own: Window?) -> (Part, Part) {
+  had = own else return (Part { from: @start, until: @end }, Part { from: @end, until: @end })
+  (
+    Part { from: @start, until: min(@end, had.start) },
+    Part { from: max(@start, had.end), until: @end },
+  )
+}
+
 // Some trays on one station for a stretch of time.
 pub data Load { window: Window, trays: Trays }
 

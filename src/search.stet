@@ -70,9 +70,8 @@ pub spec fn Vacancy.fits(self, window: Window) -> Bool {
 pub fn Vacancy.has_room(self, window: Window) -> Bool {
   claim result == @fits(window)
 
-  Window { start, end } = window
-  own = @own else return @crowding.is_clear(start, end)
-  @crowding.is_clear(start, min(end, own.start)) and @crowding.is_clear(max(start, own.end), end)
+  (earlier, later) = window.added_to(@own)
+  @crowding.is_clear(earlier.from, earlier.until) and @crowding.is_clear(later.from, later.until)
 }
 
 pub spec fn any_fits(stations: [Vacancy], window: Window) -> Bool {
