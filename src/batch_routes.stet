@@ -67,7 +67,7 @@ fn add(caller: SignedIn<Text>, request: Request, new: NewBatch) -> Response {
       :search(find) => {
         wish = views.read_wish(find, tx.now)
         found =
-          planner.find_first_plan(state, tx, id, new.recipe, new.trays, wish) else fail no_room()
+          planner.find_for_new_batch(state, tx, id, new.recipe, new.trays, wish) else fail no_room()
         if find.preview { return preview(edit tx, found) }
         found
       }
@@ -152,7 +152,7 @@ fn reschedule(caller: SignedIn<Text>, request: Request, id: Str, new: NewPlan) -
       :by_hand(sent) => sent
       :search(find) => {
         wish = views.read_wish(find, tx.now)
-        found = planner.find_new_plan(state, tx, id, wish) else fail no_room()
+        found = planner.find_for_booked_batch(state, tx, id, wish) else fail no_room()
         if find.preview { return preview(edit tx, found) }
         found
       }

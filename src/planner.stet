@@ -1,6 +1,6 @@
 // The changes that people make to the State. Each is made inside one of the store's changes, which
 // run one at a time, and which save nothing if they fail.
-part finder
+part finder, finder_spec
 
 import error
 import server/saved_state { Tx }

@@ -134,9 +134,9 @@ fn real_search(state: State, tx: Tx, request: Request) -> Answer {
   Request { id, trays, wish } = request
   found = {
     if state.batches.has(id) {
-      planner.find_new_plan(state, tx, id, wish)
+      planner.find_for_booked_batch(state, tx, id, wish)
     } else {
-      planner.find_first_plan(state, tx, id, "rye", trays, wish)
+      planner.find_for_new_batch(state, tx, id, "rye", trays, wish)
     }
   } catch e {
     return :refused("{e.code}")
