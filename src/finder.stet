@@ -96,13 +96,7 @@ pub fn find_for_booked_batch(state: State, tx: Tx, id: Str, wish: Wish) -> Plan?
     :planned | :reworking => find_both(state, tx.now, id, recipe, dough.trays, wish)
     :proofing(rise) => {
       ready = rise.started + 1m * wish.minutes_on_rack(recipe)
-      Window { start, end } = time_on_rack(state, tx, dough, ready)
-      decks = vacancies(state, id, dough.trays, :deck)
-
-      // The rack's booking is cut to end by the bake, which has to leave some of it.
-      deck = try wish.find_bake(tx.now, max(ready, start + 1us), dough.held_after(), decks)
-      window = Window { start, end: min(end, deck.window.start) }
-      Plan { rack: Booking { ..rack, window }, deck }
+      find_while_proofing(state, tx, id, dough, ready, wish)
     }
 
     :proofed(_, _) => {
@@ -114,9 +108,28 @@ pub fn find_for_booked_batch(state: State, tx: Tx, id: Str, wish: Wish) -> Plan?
   }
 }
 
+// Proofing dough stays on its rack until it's `ready`, so only its bake is searched for.
+fn find_while_proofing(
+  state: State,
+  tx: Tx,
+  id: Str,
+  dough: Batch,
+  ready: Moment,
+  wish: Wish,
+) -> Plan? {
+  Window { start, end } = time_on_rack(state, tx, id, dough, ready)
+  decks = vacancies(state, id, dough.trays, :deck)
+
+  // The rack's booking is cut to end by the bake, which has to leave some of it.
+  deck = try wish.find_bake(tx.now, max(ready, start + 1us), dough.held_after(), decks)
+  window = Window { start, end: min(end, deck.window.start) }
+  Plan { rack: Booking { ..dough.plan.rack, window }, deck }
+}
+
 // The time that proofing dough needs on its rack, or what it has if there isn't room for all of
 // that.
-fn time_on_rack(state: State, tx: Tx, dough: Batch, ready: Moment) -> Window {
+fn time_on_rack(state: State, tx: Tx, id: Str, dough: Batch, ready: Moment) -> Window {
+  proved require identical(state.batches.row(id), some(dough)) and dough.progress is :proofing(_)
   claim (result.start.micros(), result.end.micros())
     == rack_micros(state, dough, tx.now, ready.micros())
 
@@ -124,11 +137,19 @@ fn time_on_rack(state: State, tx: Tx, dough: Batch, ready: Moment) -> Window {
   claim result == dough.plan.rack.window
     or result.start.micros() - tx.now.micros() < 1_000 <= result.end.micros() - tx.now.micros()
 
-  Booking { station: name, window: own } = dough.plan.rack
-  capacity = state.capacities.get(station_key(:rack, name)) else panic("a rack is never removed")
-  crowding = state.crowding(:rack, name, capacity - dough.trays)
-  needed = dough.plan.rack.time_needed(tx.now, ready)
-  rack = Vacancy { name, capacity, crowding, own }
+  Booking { station, window: own } = dough.plan.rack
+  needed = if is_to_come(own.start, tx.now) {
+    // The dough started early, so its booking is brought forward to cover the present.
+    Window { start: tx.now.round_down(1m), end: max(ready, just_after(tx.now).round_up(1m)) }
+  } else if is_to_come(ready, tx.now) {
+    // The booking has begun, so it's only lengthened, if it would end before the dough is ready.
+    Window { ..own, end: max(own.end, ready) }
+  } else {
+    own
+  }
+
+  rack = vacancy(state, id, dough.trays, :rack, station)
+    else panic("a batch has a place in its own rack's quota")
   if rack.has_room(needed) { needed } else { own }
 }
 

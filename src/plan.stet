@@ -1,7 +1,7 @@
 // A batch's two bookings, and what they have to meet apart from capacity.
 import error
 import ./kitchen { Kind, Name, Recipe }
-import ./present { is_to_come, just_after }
+import ./present { is_to_come }
 import ./schedule { Window }
 
 pub data Booking { station: Name, window: Window }
@@ -68,16 +68,6 @@ pub fn Booking.check_under_way(self, own: Booking, kind: Kind, now: Moment) {
       code: "under_way",
     )
   }
-}
-
-// The time that dough needs on its rack, if it's proofing with this booking and is ready at
-// `ready`.
-pub fn Booking.time_needed(self, now: Moment, ready: Moment) -> Window {
-  if is_to_come(@window.start, now) {
-    return Window { start: now.round_down(1m), end: max(ready, just_after(now).round_up(1m)) }
-  }
-
-  if is_to_come(ready, now) { Window { ..@window, end: max(@window.end, ready) } } else { @window }
 }
 
 pub fn Plan.check_order(self) {

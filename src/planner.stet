@@ -11,7 +11,7 @@ import ./batch {
 import ./changes
 import ./kitchen { Capacity, Kind, Name, Recipe, station_key }
 import ./plan { Booking, Plan, check_proof_times }
-import ./present { is_to_come }
+import ./present { is_to_come, just_after }
 import ./schedule { Trays, Window }
 import ./search { Vacancy, Wish }
 import ./state { State }
