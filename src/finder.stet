@@ -53,10 +53,7 @@ pub fn find_for_booked_batch(state: State, tx: Tx, id: Str, wish: Wish) -> Plan?
 
   // Dough that follows the plan isn't held at the oven, whether or not it has started to rise.
   claim if succeeds and result is some(found) and state.batches.row(id) is some(was) {
-    not was.is_held(found.deck.window.start)
-      and if was.rising() is none and state.recipes.row(was.recipe) is some(limits) {
-        found.deck.window.start - found.rack.window.start <= 1m * limits.max_proof
-      }
+    reaches_oven_in_time(state, was, found)
   }
 
   // A baker can be five minutes late to the oven without rising dough being held, if any plan that
@@ -76,14 +73,8 @@ pub fn find_for_booked_batch(state: State, tx: Tx, id: Str, wish: Wish) -> Plan?
       and ready_micros(state, id, wish) is some(ready)
       and has_room_to_rise(state, was, tx.now, ready) {
     match result {
-      some(found) => found.rack.station == was.plan.rack.station
-        and found.rack.has_begun(tx.now)
-        and (ready - tx.now.micros() < 1_000 or ready <= found.rack.window.end.micros())
-      none => every deck: Booking {
-        if wish.suits_bake(deck.window, tx.now) and ready <= deck.window.start.micros() {
-          was.is_held(deck.window.start) or not state.could_book(id, was.trays, :deck, deck)
-        }
-      }
+      some(found) => keeps_its_place(was, found.rack, tx.now, ready)
+      none => has_no_deck(state, id, was, wish, tx.now, ready)
     }
   }
 

@@ -69,6 +69,14 @@ spec fn may_bake_at(dough: Batch, rise: Rise, at: Moment) -> Bool {
     or dough.decision?.verdict == some(:bake)
 }
 
+// Whether dough that follows this plan isn't held when its bake starts.
+spec fn reaches_oven_in_time(state: State, dough: Batch, plan: Plan) -> Bool {
+  not dough.is_held(plan.deck.window.start)
+    and if dough.rising() is none and state.recipes.row(dough.recipe) is some(limits) {
+      plan.deck.window.start - plan.rack.window.start <= 1m * limits.max_proof
+    }
+}
+
 // When the batch `id` is ready, in microseconds, if it's proofing.
 spec fn ready_micros(state: State, id: Str, wish: Wish) -> Int? {
   dough = try state.batches.row(id)
@@ -112,4 +120,27 @@ spec fn rack_micros(state: State, dough: Batch, now: Moment, ready: Int) -> (Int
 spec fn has_room_to_rise(state: State, dough: Batch, now: Moment, ready: Int) -> Bool {
   from = min(this_minute(now), dough.plan.rack.window.end.micros())
   may_stay(state, dough, from, max(ready, next_minute(now)))
+}
+
+// Whether a booking keeps dough on its own rack from now until it's ready.
+spec fn keeps_its_place(dough: Batch, rack: Booking, now: Moment, ready: Int) -> Bool {
+  rack.station == dough.plan.rack.station
+    and rack.has_begun(now)
+    and (ready - now.micros() < 1_000 or ready <= rack.window.end.micros())
+}
+
+// Whether each bake that's as wished, once the dough is ready, is too late or has no room.
+spec fn has_no_deck(
+  state: State,
+  id: Str,
+  dough: Batch,
+  wish: Wish,
+  now: Moment,
+  ready: Int,
+) -> Bool {
+  every deck: Booking {
+    if wish.suits_bake(deck.window, now) and ready <= deck.window.start.micros() {
+      dough.is_held(deck.window.start) or not state.could_book(id, dough.trays, :deck, deck)
+    }
+  }
 }
