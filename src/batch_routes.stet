@@ -10,6 +10,7 @@ import ./kitchen { Name }
 import ./plan { Plan }
 import ./planner
 import ./schedule { Trays }
+import ./search { Wish }
 import ./state { database, State }
 import ./views { BatchView, DeckTime, EntryView, Find, PlanView, RackTime }
 
@@ -38,9 +39,16 @@ fn search_alone(find: Find, has_plan: Bool) -> Asked {
   :search(find)
 }
 
-fn no_room() -> error.Error {
-  error.conflict("no plan fits between from and until", code: "no_room")
+// The plan that was sent, or else the one that `search` finds.
+fn Asked.choose_plan(self, now: Moment, search: fn(Wish) -> Plan? fails error.Error) -> Plan {
+  match self {
+    :by_hand(sent) => sent
+    :search(find) => search(views.read_wish(find, now))
+      else fail error.conflict("no plan fits between from and until", code: "no_room")
+  }
 }
+
+fn Asked.is_preview(self) -> Bool { self is :search(find) and find.preview }
 
 data Preview is Json { plan: PlanView }
 
@@ -62,16 +70,11 @@ fn add(caller: SignedIn<Text>, request: Request, new: NewBatch) -> Response {
   asked = new.read()
   database.write(request, caller, (state, tx) => {
     id = tx.new_id()
-    plan = match asked {
-      :by_hand(sent) => sent
-      :search(find) => {
-        wish = views.read_wish(find, tx.now)
-        found =
-          planner.find_for_new_batch(state, tx, id, new.recipe, new.trays, wish) else fail no_room()
-        if find.preview { return preview(edit tx, found) }
-        found
-      }
-    }
+    plan = asked.choose_plan(tx.now, wish => {
+      planner.find_for_new_batch(state, tx, id, new.recipe, new.trays, wish)
+    })
+
+    if asked.is_preview() { return preview(edit tx, plan) }
 
     // allow(slow-guard): The guard is one lookup by key.
     planner.add_batch(edit state, tx, id, new.recipe, new.trays, plan)
@@ -148,15 +151,8 @@ fn NewPlan.read(self) -> Asked {
 fn reschedule(caller: SignedIn<Text>, request: Request, id: Str, new: NewPlan) -> Response {
   asked = new.read()
   database.write(request, caller, (state, tx) => {
-    plan = match asked {
-      :by_hand(sent) => sent
-      :search(find) => {
-        wish = views.read_wish(find, tx.now)
-        found = planner.find_for_booked_batch(state, tx, id, wish) else fail no_room()
-        if find.preview { return preview(edit tx, found) }
-        found
-      }
-    }
+    plan = asked.choose_plan(tx.now, wish => planner.find_for_booked_batch(state, tx, id, wish))
+    if asked.is_preview() { return preview(edit tx, plan) }
 
     planner.reschedule(edit state, tx, id, plan)
     http.json_of(200, view(state, id, tx.now))
