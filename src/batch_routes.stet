@@ -1,14 +1,16 @@
 // The routes for batches.
 import error
+import format
 import json { Json }
 import server/http { Created, Reply, Request, Response, SignedIn, Staff }
 import server/saved_state { Tx }
 import server/verbs { Verbs }
-import ./api { Listing, PageSize, Paging }
+import ./api { Listing, Paging }
 import ./batch { Note, Step, Verdict }
 import ./kitchen { Name }
 import ./plan { Plan }
 import ./planner
+import ./queries
 import ./schedule { Trays }
 import ./search { Wish }
 import ./state { database, State }
@@ -26,6 +28,13 @@ pub fn add_routes(edit router: http.Router<Text>) {
   router.write("POST /batches/:id/cancel", cancel)
   router.write("POST /batches/:id/decisions", decide)
 }
+
+// The routes above that take a query. src/queries.stet refuses any other query name.
+pub const route_queries: List<queries.RouteQuery> = [
+  queries.of<BatchQuery>("/batches"),
+  queries.of<Paging>("/batches/held"),
+  queries.of<Paging>("/batches/:id/history"),
+]
 
 fn view(state: State, id: Str, now: Moment) -> BatchView {
   views.show_batch(id, error.found(state.batches.get(id)), now)
@@ -87,13 +96,13 @@ fn show(_: SignedIn<Text>, request: Request, id: Str) -> BatchView {
   database.read(request, state => view(state, id, now))
 }
 
-data Search is http.Query { baker: Text?, from: Text = "", limit: PageSize = 50 }
+data BatchQuery is http.Query { baker: Text?, paging: format.Flat<Paging> }
 
 // The newest batch comes first.
-fn list(_: SignedIn<Text>, request: Request, search: Search) -> Listing<BatchView> {
-  Search { baker, from, limit } = search
+fn list(_: SignedIn<Text>, request: Request, query: BatchQuery) -> Listing<BatchView> {
+  Paging { from, limit } = query.paging.value
   now = Clock.now()
-  database.read(request, state => api.listing(match baker {
+  database.read(request, state => api.listing(match query.baker {
     some(name) => state.batches
       .all_with_key(it => it.baker, name)
       .reversed()

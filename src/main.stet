@@ -23,6 +23,9 @@ fn add_routes(edit router: http.Router<Text>) {
   router.background(() => follow_clock())
 }
 
+const route_queries =
+  recipe_routes.route_queries + station_routes.route_queries + batch_routes.route_queries
+
 // The store's time stands still while the clock is up to a minute behind its last change. An empty
 // change makes it follow a larger step at once, and not stand still later as the clock catches up.
 fn follow_clock() {
@@ -60,7 +63,7 @@ fn main() {
         http.coded_errors,
         add_routes,
         store: database.upkeep(),
-        order: queries.KnownNamesOnly {},
+        order: queries.KnownNamesOnly { routes: route_queries },
       )
     })
   }

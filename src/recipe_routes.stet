@@ -5,12 +5,16 @@ import server/http { Request, Response, SignedIn, Staff }
 import server/verbs { Verbs }
 import ./api { Listing, Paging }
 import ./kitchen { Minutes, Recipe }
+import ./queries
 import ./state { database }
 
 pub fn add_routes(edit router: http.Router<Text>) {
   router.read("GET /recipes", list)
   router.write("PUT /recipes/:name", set)
 }
+
+// The routes above that take a query. src/queries.stet refuses any other query name.
+pub const route_queries: List<queries.RouteQuery> = [queries.of<Paging>("/recipes")]
 
 data Limits is Json { min_proof_minutes: Minutes, max_proof_minutes: Minutes }
 data RecipeView is Json { name: Text, min_proof_minutes: Int, max_proof_minutes: Int }

@@ -6,6 +6,7 @@ import server/verbs { Verbs }
 import ./api { Listing, Paging }
 import ./kitchen { Capacity, Kind, station_key }
 import ./planner
+import ./queries
 import ./schedule { Window }
 import ./state { database }
 
@@ -17,6 +18,12 @@ pub fn add_routes(edit router: http.Router<Text>) {
   router.write("PUT /racks/:name", set_rack)
   router.write("PUT /decks/:name", set_deck)
 }
+
+// The routes above that take a query. src/queries.stet refuses any other query name.
+pub const route_queries: List<queries.RouteQuery> = [
+  queries.of<Paging>("/racks"),
+  queries.of<Paging>("/decks"),
+]
 
 data Setting is Json { capacity: Capacity }
 data StationView is Json { name: Text, capacity: Int }
