@@ -55,10 +55,14 @@ fn is_decided_in(tx: Tx, row: Batch) -> Bool {
 
 pub State is saved_state.Stored {
   // This runs after every change, whichever route made it. If a rule is broken, nothing is saved.
+  // The rules are grouped by what they guard. They stay in this one function, because a `proved
+  // require` in a helper would have to hold for any change, and not just for those that routes make.
   fn rules(before: State, after: State, edit tx: Tx) {
     // A new table won't compile until it's listed here.
     State { recipes, capacities, batches, history } = after
     is_lead = access.is_lead(tx.role)
+
+    // ---- Setup: only leads set up the kitchen.
 
     leads_set_recipes = recipes.all_changes(before.recipes, (_, _, _) => is_lead)
     kept_leads_set_recipes = tx.keeps_rule("only a lead sets a recipe's limits", leads_set_recipes)
@@ -71,6 +75,8 @@ pub State is saved_state.Stored {
     leads_set_capacities = capacities.all_changes(before.capacities, (_, _, _) => is_lead)
     kept_leads_set_capacities = tx.keeps_rule("only a lead sets a capacity", leads_set_capacities)
     proved require kept_leads_set_capacities
+
+    // ---- Room: no station is overbooked, and no room that's in use is given up.
 
     bookings_fit = batches.all_changes(before.batches, (_, was, saved) => {
       saved is some(row)
@@ -98,6 +104,22 @@ pub State is saved_state.Stored {
       proved require after.only_fills_free_room(before)
     }
 
+    room_stays = batches.all_changes(before.batches, (_, was, saved) => {
+      saved is some(row)
+        and changes.keeps_its_room(was, row, :rack, tx.now)
+        and changes.keeps_its_room(was, row, :deck, tx.now)
+    })
+
+    kept_room_stays = tx.keeps_rule("a stage that's under way keeps its room", room_stays)
+    proved require kept_room_stays
+
+    // This is the harm that the rule above has to prevent, whichever change might do it.
+    if not tx.skips_proof {
+      proved require after.frees_no_room_in_use(before, tx.now)
+    }
+
+    // ---- Batches: who may change one, and which of its details may change.
+
     in_right_hands = batches.all_changes(before.batches, (_, was, saved) => match was {
       some(earlier) => access.may_change(tx, earlier) and saved?.baker == earlier.baker
       none => saved?.baker == tx.user_id
@@ -106,30 +128,6 @@ pub State is saved_state.Stored {
     kept_in_right_hands =
       tx.keeps_rule("a batch stays its baker's, and only they or a lead change it", in_right_hands)
     proved require kept_in_right_hands
-
-    stays_held = batches.all_changes(before.batches, (_, was, saved) => {
-      not (was is some(earlier) and earlier.is_held(tx.now))
-        or (saved is some(row) and (row.is_held(tx.now) or is_decided_in(tx, row)))
-    })
-
-    kept_stays_held = tx.keeps_rule("a held batch stays held until a lead decides", stays_held)
-    proved require kept_stays_held
-
-    leads_decide = batches.all_changes(before.batches, (_, was, saved) => {
-      saved?.decision == was?.decision or (saved is some(row) and is_decided_in(tx, row))
-    })
-
-    kept_leads_decide = tx.keeps_rule("only a lead decides, and under their own name", leads_decide)
-    proved require kept_leads_decide
-
-    rise_is_fixed = batches.all_changes(before.batches, (_, was, saved) => {
-      was?.rise() is none
-        or saved?.rise() == was?.rise()
-        or (saved is some(row) and (row.progress is :canceled or is_decided_in(tx, row)))
-    })
-
-    kept_rise_is_fixed = tx.keeps_rule("only a lead's decision restarts a rise", rise_is_fixed)
-    proved require kept_rise_is_fixed
 
     end_is_final = batches.all_old_rows(before.batches, earlier => {
       earlier.progress is not :baked(_, _, _, _) | :discarded | :canceled
@@ -153,12 +151,51 @@ pub State is saved_state.Stored {
       tx.keeps_rule("trays only change before the oven, and not while held", trays_in_time)
     proved require kept_trays_in_time
 
+    // ---- Decisions: overproofed dough waits for a lead, and gets their verdict.
+    // The claims on `Batch`, in src/batch.stet, also keep it out of the oven until then.
+
+    stays_held = batches.all_changes(before.batches, (_, was, saved) => {
+      not (was is some(earlier) and earlier.is_held(tx.now))
+        or (saved is some(row) and (row.is_held(tx.now) or is_decided_in(tx, row)))
+    })
+
+    kept_stays_held = tx.keeps_rule("a held batch stays held until a lead decides", stays_held)
+    proved require kept_stays_held
+
+    leads_decide = batches.all_changes(before.batches, (_, was, saved) => {
+      saved?.decision == was?.decision or (saved is some(row) and is_decided_in(tx, row))
+    })
+
+    kept_leads_decide = tx.keeps_rule("only a lead decides, and under their own name", leads_decide)
+    proved require kept_leads_decide
+
+    as_decided = batches.all_changes(before.batches, (_, was, saved) => {
+      saved is some(row) and changes.follows_verdict(was, row, tx.now)
+    })
+
+    kept_as_decided =
+      tx.keeps_rule("only overproofed dough gets a verdict, which is followed", as_decided)
+    proved require kept_as_decided
+
+    // ---- Rises: the start and the limit that say when dough overproofs.
+
+    rise_is_fixed = batches.all_changes(before.batches, (_, was, saved) => {
+      was?.rise() is none
+        or saved?.rise() == was?.rise()
+        or (saved is some(row) and (row.progress is :canceled or is_decided_in(tx, row)))
+    })
+
+    kept_rise_is_fixed = tx.keeps_rule("only a lead's decision restarts a rise", rise_is_fixed)
+    proved require kept_rise_is_fixed
+
     takes_limit = batches.all_changes(before.batches, (_, was, saved) => {
       saved is some(row) and changes.new_rise_takes_limit(was, row, before.recipes.get(row.recipe))
     })
 
     kept_takes_limit = tx.keeps_rule("a new rise takes its recipe's limit", takes_limit)
     proved require kept_takes_limit
+
+    // ---- Steps: the times that bakers record.
 
     times_stay = batches.all_changes(before.batches, (_, was, saved) => {
       saved is some(row) and changes.keeps_its_times(was, row)
@@ -174,27 +211,7 @@ pub State is saved_state.Stored {
     kept_in_order = tx.keeps_rule("a step is recorded in its turn, once it's taken", in_order)
     proved require kept_in_order
 
-    room_stays = batches.all_changes(before.batches, (_, was, saved) => {
-      saved is some(row)
-        and changes.keeps_its_room(was, row, :rack, tx.now)
-        and changes.keeps_its_room(was, row, :deck, tx.now)
-    })
-
-    kept_room_stays = tx.keeps_rule("a stage that's under way keeps its room", room_stays)
-    proved require kept_room_stays
-
-    // This is the harm that the rule above has to prevent, whichever change might do it.
-    if not tx.skips_proof {
-      proved require after.frees_no_room_in_use(before, tx.now)
-    }
-
-    as_decided = batches.all_changes(before.batches, (_, was, saved) => {
-      saved is some(row) and changes.follows_verdict(was, row, tx.now)
-    })
-
-    kept_as_decided =
-      tx.keeps_rule("only overproofed dough gets a verdict, which is followed", as_decided)
-    proved require kept_as_decided
+    // ---- History: it's complete and true.
 
     is_recorded = batches.all_changes(before.batches, (id, _, _) => {
       history.count_under(id) > before.history.count_under(id)
