@@ -99,6 +99,11 @@ pub fn find_for_booked_batch(state: State, tx: Tx, id: Str, wish: Wish) -> Plan?
   }
 }
 
+// Whether `dough` is the batch `id`, and is proofing.
+spec fn is_proofing(state: State, id: Str, dough: Batch) -> Bool {
+  identical(state.batches.row(id), some(dough)) and dough.progress is :proofing(_)
+}
+
 // Proofing dough stays on its rack until it's `ready`, so only its bake is searched for.
 fn find_while_proofing(
   state: State,
@@ -108,6 +113,8 @@ fn find_while_proofing(
   ready: Moment,
   wish: Wish,
 ) -> Plan? {
+  proved require is_proofing(state, id, dough)
+
   Window { start, end } = time_on_rack(state, tx, id, dough, ready)
   decks = vacancies(state, id, dough.trays, :deck)
 
@@ -120,7 +127,7 @@ fn find_while_proofing(
 // The time that proofing dough needs on its rack, or what it has if there isn't room for all of
 // that.
 fn time_on_rack(state: State, tx: Tx, id: Str, dough: Batch, ready: Moment) -> Window {
-  proved require identical(state.batches.row(id), some(dough)) and dough.progress is :proofing(_)
+  proved require is_proofing(state, id, dough)
   claim (result.start.micros(), result.end.micros())
     == rack_micros(state, dough, tx.now, ready.micros())
 
