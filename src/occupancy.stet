@@ -191,9 +191,11 @@ pub fn State.find_excess(self, kind: Kind, booking: Booking, own: Window?, capac
     if booking.adds(at, own) { @booked(kind, booking.station, at) <= capacity }
   }
 
-  (earlier, later) = booking.window.added_to(own)
-  @peak_over(capacity, kind, booking.station, earlier.from, earlier.until)
-    else @peak_over(capacity, kind, booking.station, later.from, later.until)
+  Booking { station, window } = booking
+  skipped = own else return @peak_over(capacity, kind, station, window.start, window.end)
+  (earlier, later) = window.added_to(skipped)
+  @peak_over(capacity, kind, station, earlier.from, earlier.until)
+    else @peak_over(capacity, kind, station, later.from, later.until)
 }
 
 fn State.peak_over(self, limit: Int, kind: Kind, name: Str, from: Moment, until: Moment) -> Peak? {

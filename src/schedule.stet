@@ -10,11 +10,10 @@ pub data Part { from: Moment, until: Moment }
 
 // Only the time that a booking adds needs room. If its batch already has `own` on that station,
 // that's the part before `own` and the part after it.
-pub fn Window.added_to(self, own: Window?) -> (Part, Part) {
-  had = own else return (Part { from: @start, until: @end }, Part { from: @end, until: @end })
+pub fn Window.added_to(self, own: Window) -> (Part, Part) {
   (
-    Part { from: @start, until: min(@end, had.start) },
-    Part { from: max(@start, had.end), until: @end },
+    Part { from: @start, until: min(@end, own.start) },
+    Part { from: max(@start, own.end), until: @end },
   )
 }
 

@@ -70,7 +70,8 @@ pub spec fn Vacancy.fits(self, window: Window) -> Bool {
 pub fn Vacancy.has_room(self, window: Window) -> Bool {
   claim result == @fits(window)
 
-  (earlier, later) = window.added_to(@own)
+  own = @own else return @crowding.is_clear(window.start, window.end)
+  (earlier, later) = window.added_to(own)
   @crowding.is_clear(earlier.from, earlier.until) and @crowding.is_clear(later.from, later.until)
 }
 
